@@ -1,0 +1,72 @@
+// Where the grease is. It moves from the pole to shirts, from shirts to hands, and from both to the
+// ground. None is ever made or lost.
+import ./friends { Friend, team_size }
+
+pub type Milligrams = Int where it >= 0
+
+// The pole's grease is kept in bands, from the ground up.
+pub const band_height = 20
+
+// A band with this much on it is as slippery as it can be.
+pub const full_coat = 40_000
+pub const shirt_capacity = 320_000
+pub const hands_capacity = 10_000
+
+pub type Grease {
+  pub readonly bands: List<Milligrams>,
+  pub readonly shirts: [Milligrams; team_size] = [0; team_size],
+  pub readonly hands: [Milligrams; team_size] = [0; team_size],
+  pub readonly ground: Milligrams = 0,
+  // How much was put on the pole before the round.
+  pub readonly total: Int,
+}
+  claim @bands.sum() + @shirts.sum() + @hands.sum() + @ground == @total
+
+pub fn Grease.new(take bands: List<Milligrams>) -> Grease {
+  claim result.bands == bands and result.total == bands.sum()
+
+  total = bands.sum()
+  Grease { bands, total }
+}
+
+pub fn Grease.on_shirt(self, friend: Friend) -> Milligrams { @shirts[Int(friend)] }
+pub fn Grease.on_hands(self, friend: Friend) -> Milligrams { @hands[Int(friend)] }
+
+// There's none above the top of the pole.
+pub fn Grease.on_pole(self, height: Int) -> Milligrams { @bands.get(height / band_height) else 0 }
+
+// Rubs up to `most` off one band and onto a shirt. A shirt that's soaked takes no more.
+pub fn Grease.wipe(edit self, band: Int, friend: Friend, most: Milligrams) {
+  require 0 <= band < @bands.size
+  claim @bands[band] + @on_shirt(friend) == old (@bands[band] + @on_shirt(friend))
+  claim old @bands[band] - most <= @bands[band] <= old @bands[band]
+  claim @total == old @total and @bands.size == old @bands.size
+
+  amount = min(min(most, @bands[band]), max(shirt_capacity - @on_shirt(friend), 0))
+  @bands[band] -= amount
+  @shirts[Int(friend)] += amount
+}
+
+// Lets a little of the grease on a shirt work its way onto its wearer's hands.
+pub fn Grease.seep(edit self, friend: Friend) {
+  claim @on_shirt(friend) + @on_hands(friend) == old (@on_shirt(friend) + @on_hands(friend))
+  claim @on_hands(friend) >= old @on_hands(friend)
+  claim @total == old @total and @bands == old @bands
+
+  amount = min(@on_shirt(friend) / 16_000, max(hands_capacity - @on_hands(friend), 0))
+  @shirts[Int(friend)] -= amount
+  @hands[Int(friend)] += amount
+}
+
+// Wrings a little out of a shirt, and rubs a little off the hands, into the dust.
+pub fn Grease.scrub(edit self, friend: Friend) {
+  claim @ground + @on_shirt(friend) + @on_hands(friend)
+    == old (@ground + @on_shirt(friend) + @on_hands(friend))
+  claim @total == old @total and @bands == old @bands
+
+  from_shirt = min(@on_shirt(friend), 2500)
+  from_hands = min(@on_hands(friend), 120)
+  @shirts[Int(friend)] -= from_shirt
+  @hands[Int(friend)] -= from_hands
+  @ground += from_shirt + from_hands
+}
