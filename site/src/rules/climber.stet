@@ -1,0 +1,78 @@
+// What one friend has been told to do, and how tired they are.
+import ./friends { Friend }
+
+pub const ticks_a_second = 20
+
+pub type Order = climb | brace | wipe | rest | grab | swap(tired: Friend) | down
+
+// What's under someone's feet. `off` is for anyone who's sliding down, or lying where they fell.
+pub type Footing = ground | stack | back | hanging | off
+
+pub const fresh = 100_000
+pub type Stamina = Int where 0 <= it <= fresh
+
+// `ticks` is how long they've been following this order.
+pub data Climber {
+  order: Order = :rest,
+  ticks: Int = 0,
+  legs: Stamina = fresh,
+  arms: Stamina = fresh,
+}
+
+pub fn Climber.begin(edit self, order: Order) {
+  @order = order
+  @ticks = 0
+}
+
+// The load that their legs can bear. Bracing locks the knees, and tired legs bear far less.
+pub fn Climber.strength(self, friend: Friend) -> Int {
+  stance = if @order is :brace { 100 } else { 88 }
+  friend.legs * (35 + 65 * @legs / fresh) * stance / 10_000
+}
+
+// The percentage of their hug that their arms can give.
+pub fn Climber.hold(self, footing: Footing) -> Int {
+  claim 0 <= result <= 100
+
+  (45 + 55 * @arms / fresh) * share_of_hug(footing, @order) / 100
+}
+
+// Wiping and grabbing take a hand off the pole, and resting loosens both.
+table share_of_hug(footing: Footing, order: Order) -> Int {
+  _      | :wipe or :grab => 80
+  :stack | :rest          => 70
+  _      | _              => 100
+}
+
+// One tick of work or of rest. Legs tire in proportion to their load.
+pub fn Climber.tire(edit self, friend: Friend, footing: Footing, load: Int) {
+  @ticks += 1
+  @legs = (@legs + legs_change(footing, @order) - 110 * load / friend.legs).clamp(0, fresh)
+  @arms = (@arms + arms_change(footing, @order)).clamp(0, fresh)
+}
+
+table legs_change(footing: Footing, order: Order) -> Int {
+  :ground           | :rest => 220
+  :ground           | _     => 90
+  :stack            | :rest => 25
+  :back or :hanging | _     => -20
+  _                 | _     => 0
+}
+
+table arms_change(footing: Footing, order: Order) -> Int {
+  :ground  | :rest          => 260
+  :ground  | _              => 100
+  :stack   | :rest          => 200
+  :stack   | :wipe or :grab => -75
+  :stack   | _              => -50
+  :back    | :rest          => 0
+  :back    | _              => -60
+  :hanging | _              => -170
+  :off     | _              => 0
+}
+
+// A fall knocks the wind out of anyone.
+pub fn Climber.bruise(edit self) {
+  @legs = max(@legs - 15_000, 0)
+  @arms = max(@arms - 15_000, 0)
+}

@@ -1,0 +1,125 @@
+// The team at one moment, and the forces on each of them. Forces are in kilograms.
+import ./climber { Climber, Footing }
+import ./friends { Friend, team_size }
+import ./grease { Grease, full_coat, hands_capacity }
+import ./tower { Tower }
+
+pub data Team { tower: Tower, climbers: [Climber; team_size], grease: Grease }
+
+pub fn Team.new(take grease: Grease) -> Team {
+  Team { tower: Tower(), climbers: [Climber {}; team_size], grease }
+}
+
+pub fn Team.climber(self, friend: Friend) -> edit Climber { @climbers[Int(friend)] }
+
+pub fn Team.footing(self, friend: Friend) -> Footing {
+  match @tower.place(friend) {
+    :ground => :ground
+    :stacked(_) => :stack
+    :clinging(_) => if @tower.is_hanging(friend) { :hanging } else { :back }
+    :descending(_) | :falling(_) | :sprawled => :off
+  }
+}
+
+// The most that friction can hold for someone, given the grease under their arms and on their
+// hands.
+pub fn Team.grip(self, friend: Friend) -> Int {
+  claim 0 <= result <= friend.hug
+
+  shoulders = @tower.shoulders(friend)
+  coat = (@grease.on_pole(shoulders) + @grease.on_pole(shoulders + 20)) / 2
+  pole = 100 - 80 * min(coat, full_coat) / full_coat
+  hands = 100 - 30 * min(@grease.on_hands(friend), hands_capacity) / hands_capacity
+  arms = @climber(friend).hold(@footing(friend))
+  friend.hug * pole * hands * arms / 1_000_000
+}
+
+// How much of their own weight someone on the tower passes to the pole. Only bracing does that.
+pub fn Team.friction(self, friend: Friend) -> Int {
+  claim 0 <= result <= min(friend.weight, @grip(friend))
+
+  if @climber(friend).order is :brace { min(@grip(friend) / 2, friend.weight) } else { 0 }
+}
+
+// Whether `upper` weighs on `lower`, by standing above them or by climbing over them.
+pub fn Team.weighs_on(self, upper: Friend, lower: Friend) -> Bool {
+  claim result == is_above(@tower, upper, lower)
+
+  @footing(lower) is :stack
+    and @footing(upper) is :stack | :back
+    and @tower.feet(upper) > @tower.feet(lower)
+}
+
+// The same, by the order of the stack. Someone who hangs from the pole alone is above nobody.
+spec fn is_above(tower: Tower, upper: Friend, lower: Friend) -> Bool {
+  :stacked(level) = tower.place(lower) else return false
+  match tower.place(upper) {
+    :stacked(upper_level) => upper_level > level
+    :clinging(feet) => tower.feet(lower) < feet <= tower.top()
+    else => false
+  }
+}
+
+pub fn Team.weight_above(self, friend: Friend) -> Int {
+  Friend.all.sum(other => if @weighs_on(other, friend) { other.weight } else { 0 })
+}
+
+pub fn Team.friction_above(self, friend: Friend) -> Int {
+  Friend.all.sum(other => if @weighs_on(other, friend) { @friction(other) } else { 0 })
+}
+
+pub fn Team.load(self, friend: Friend) -> Int {
+  claim result == Friend.all.sum(other => if is_above(@tower, other, friend) {
+    other.weight - @friction(other)
+  } else {
+    0
+  })
+
+  // The pole never pulls anyone up, and never adds to what they carry.
+  claim 0 <= result <= @weight_above(friend)
+
+  @weight_above(friend) - @friction_above(friend)
+}
+
+// The grip that it takes to stay on. Someone who's hanging needs to hold their whole weight. On the
+// tower they only need to keep their balance, which is harder under a load.
+pub fn Team.grip_needed(self, friend: Friend) -> Int {
+  match @footing(friend) {
+    :hanging => friend.weight
+    :stack | :back if @tower.feet(friend) > 0 => (friend.weight + @load(friend)) / 8
+    else => 0
+  }
+}
+
+pub fn Team.strength(self, friend: Friend) -> Int { @climber(friend).strength(friend) }
+
+pub type Slip = legs | grip
+
+// Why someone can't stay where they are, or none if they can.
+pub fn Team.slip(self, friend: Friend) -> Slip? {
+  claim (result is not none)
+    == (@load(friend) > @strength(friend) or @grip_needed(friend) > @grip(friend))
+  claim if result is not none { @tower.place(friend).is_holding_on() }
+
+  if @load(friend) > @strength(friend) { return :legs }
+  if @grip_needed(friend) > @grip(friend) { return :grip }
+  none
+}
+
+// Weight passes down. Each friend in the stack bears the one on their shoulders and all of that
+// one's load, less what that one passes to the pole. They only bear more if someone is on their
+// back.
+pub proof fn weight_passes_down(team: Team, level: Int) {
+  require 0 <= level < team.tower.stack.size - 1
+
+  spec lower = team.tower.stack[level]
+  spec upper = team.tower.stack[level + 1]
+  spec passed = team.load(upper) + upper.weight - team.friction(upper)
+  claim team.load(lower) >= passed
+  claim if Friend.all.all(other => team.footing(other) is not :back) { team.load(lower) == passed }
+
+  prove every other: Friend {
+    team.footing(other) is :back
+      or team.weighs_on(other, lower) == (other == upper or team.weighs_on(other, upper))
+  }
+}

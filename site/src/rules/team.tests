@@ -1,0 +1,74 @@
+import ./grease { Milligrams }
+
+// A team that's stacked and bracing, on a pole that has the same coat all the way up.
+pub fn stacked_team(stack: [Friend], coat: Milligrams) -> Team {
+  var team = Team(Grease(List.filled(40, coat)))
+  for friend in stack {
+    team.tower.move(friend, :clinging(team.tower.top()))
+    team.tower.join(friend)
+    team.climber(friend).begin(:brace)
+  }
+
+  team
+}
+
+test "on a greasy pole, nearly all of the weight goes down through the stack" {
+  team = stacked_team([:bambang, :agus, :dewi], full_coat)
+
+  // A full coat leaves a fifth of a hug, and bracing passes half of that to the pole.
+  expect team.grip(:agus) == 16 and team.grip(:dewi) == 18
+  expect team.load(:dewi) == 0
+  expect team.load(:agus) == 52 - 9
+  expect team.load(:bambang) == 68 + 52 - 8 - 9
+}
+
+test "a clean pole carries more, but only for those who brace" {
+  var team = stacked_team([:bambang, :agus, :dewi], 0)
+  expect team.load(:bambang) == 68 + 52 - 42 - 46
+  team.climber(:agus).begin(:rest)
+  expect team.load(:bambang) == 68 + 52 - 46
+}
+
+test "the pole never carries more than someone weighs" {
+  team = stacked_team([:bambang, :ujang], 0)
+  expect team.grip(:ujang) / 2 == 46 and team.friction(:ujang) == 44 and team.load(:bambang) == 0
+}
+
+test "someone on the tower's back weighs on those they've reached, and a hanger on nobody" {
+  var team = stacked_team([:bambang, :agus], full_coat)
+  team.climber(:agus).begin(:rest)
+  for (feet, on_bambang, on_agus) in [(0, 68, 0), (142, 120, 0), (143, 120, 52), (289, 68, 0)] {
+    team.tower.move(:dewi, :clinging(feet))
+    expect (team.load(:bambang), team.load(:agus)) == (on_bambang, on_agus)
+  }
+}
+
+test "legs give way one kilogram past their strength, and not at it" {
+  var team = stacked_team([:ujang, :agus], full_coat)
+  team.climber(:agus).begin(:rest)
+  team.climber(:ujang).legs = 98_000
+  expect team.strength(:ujang) == 68 and team.slip(:ujang) is none
+  team.climber(:ujang).legs = 96_000
+  expect team.strength(:ujang) == 67 and team.slip(:ujang) == :legs
+}
+
+test "hanging takes a grip of one's whole weight" {
+  for (coat, grip, slips) in [(26_000, 44, false), (26_500, 43, true)] {
+    var team = stacked_team([], coat)
+    team.tower.move(:ujang, :clinging(100))
+    expect team.grip(:ujang) == grip and (team.slip(:ujang) == :grip) == slips
+  }
+}
+
+test "greasy hands, tired arms and a free hand each weaken a grip" {
+  var team = stacked_team([:wayan], 0)
+  team.grease = Grease([320_000])
+  expect team.grip(:wayan) == 90
+  team.grease.wipe(0, :wayan, 320_000)
+  for _ in 0..1000 { team.grease.seep(:wayan) }
+  expect team.grip(:wayan) == 63
+  team.climber(:wayan).arms = 0
+  expect team.grip(:wayan) == 28
+  team.climber(:wayan).begin(:wipe)
+  expect team.grip(:wayan) == 22
+}
