@@ -21,6 +21,8 @@ pub fn Team.footing(self, friend: Friend) -> Footing {
   }
 }
 
+pub fn Team.is_falling(self, friend: Friend) -> Bool { @tower.place(friend) is :falling(_) }
+
 // The most that friction can hold for someone, given the grease under their arms and on their
 // hands.
 pub fn Team.grip(self, friend: Friend) -> Int {

@@ -1,0 +1,117 @@
+pub fn run(edit round: Round, seconds: Int) {
+  for _ in 0..seconds * ticks_a_second { round.tick() }
+}
+
+// Sends each friend up in turn, and waits until they're in place.
+pub fn build(edit round: Round, stack: [Friend]) {
+  for friend in stack {
+    round.give(friend, :climb)
+    while round.team.climber(friend).order is :climb and not round.is_over() { round.tick() }
+  }
+}
+
+test "friends who climb stack up, and brace when they arrive" {
+  var round = Round(:lane)
+  build(edit round, [:bambang, :agus, :dewi])
+  expect round.team.tower.stack == [:bambang, :agus, :dewi] and round.falls == 0
+  expect round.team.climber(:dewi).order == :brace
+}
+
+test "two who set off together both find a place" {
+  var round = Round(:lane)
+  round.give(:butet, :climb)
+  round.give(:wayan, :climb)
+  run(edit round, 4)
+  expect round.team.tower.stack == [:butet, :wayan]
+}
+
+test "when weak legs buckle, those above lose their grip too, and the fall wipes the pole" {
+  var round = Round(:lane)
+  build(edit round, [:dewi, :agus])
+  expect round.falls == 0
+  round.give(:bambang, :climb)
+  run(edit round, 2)
+  expect round.team.tower.stack.is_empty()
+  expect round.team.tower.place(:dewi) == :sprawled and round.team.tower.place(:agus) == :sprawled
+  expect round.team.grease.on_pole(200) < Pole.lane.grease().on_pole(200)
+  expect round.team.grease.on_shirt(:agus) > 0 and round.team.grease.on_hands(:agus) > 0
+  expect not round.can_order(:dewi, :climb)
+  run(edit round, 3)
+  expect round.can_order(:dewi, :climb)
+}
+
+test "legs that are left under a load give way in the end" {
+  var round = Round(:lane)
+  build(edit round, [:butet, :bambang, :agus])
+  while round.falls == 0 and not round.is_over() { round.tick() }
+  expect round.team.is_falling(:butet) and round.ticks > 30 * ticks_a_second
+}
+
+test "a swap changes the base without bringing the tower down" {
+  var round = Round(:lane)
+  build(edit round, [:bambang, :agus, :dewi])
+  round.give(:butet, :swap(:bambang))
+  run(edit round, 1)
+  expect round.team.tower.stack == [:butet, :agus, :dewi] and round.falls == 0
+  expect round.team.footing(:bambang) == :ground
+}
+
+test "the second of two who come to relieve the same friend turns back" {
+  var round = Round(:lane)
+  build(edit round, [:bambang, :dewi])
+  round.give(:wayan, :swap(:dewi))
+  round.give(:ujang, :swap(:dewi))
+  run(edit round, 5)
+  expect round.team.tower.stack == [:bambang, :wayan] and round.falls == 0
+  expect round.team.footing(:ujang) == :ground
+}
+
+test "the top friend can only go on alone where the pole has been wiped" {
+  var round = Round(:final)
+  build(edit round, [:bambang, :ujang])
+  var hasty = copy round
+  hasty.give(:ujang, :climb)
+  run(edit hasty, 1)
+  expect hasty.falls == 1
+
+  round.give(:ujang, :wipe)
+  run(edit round, 6)
+  round.give(:ujang, :climb)
+  run(edit round, 2)
+  expect round.team.tower.place(:ujang) == :clinging(182) and round.team.load(:bambang) == 0
+
+  round.give(:ujang, :rest)
+  run(edit round, 1)
+  expect round.team.tower.stack == [:bambang, :ujang] and round.falls == 0
+}
+
+test "someone with a friend on their shoulders can't climb, and coming down isn't a fall" {
+  var round = Round(:lane)
+  build(edit round, [:bambang, :agus])
+  expect not round.can_order(:bambang, :climb)
+  round.give(:agus, :down)
+  run(edit round, 1)
+  expect round.team.footing(:agus) == :ground and round.falls == 0
+}
+
+test "wiping on the ground gets a shirt and hands clean" {
+  var round = Round(:lane)
+  build(edit round, [:wayan])
+  round.give(:wayan, :wipe)
+  run(edit round, 5)
+  round.give(:wayan, :down)
+  run(edit round, 1)
+  round.give(:wayan, :wipe)
+  run(edit round, 5)
+  grease = round.team.grease
+  expect grease.on_shirt(:wayan) == 0 and grease.on_hands(:wayan) == 0
+  expect grease.ground > 100_000 and grease.ground == grease.total - grease.bands.sum()
+}
+
+test "the round ends when time is up, and takes no more orders" {
+  var round = Round(:lane)
+  run(edit round, 179)
+  expect round.seconds_left() == 1 and not round.is_over()
+  run(edit round, 5)
+  expect round.seconds_left() == 0 and round.is_over() and not round.can_order(:agus, :climb)
+}
