@@ -3,7 +3,7 @@ import ./climber { Order, ticks_a_second }
 import ./friends { Friend }
 import ./motion
 import ./poles { Pole }
-import ./prizes { Prizes }
+import ./prizes { Hung, Prizes }
 import ./rubbing
 import ./team { Team }
 
@@ -42,7 +42,8 @@ pub fn Round.can_order(self, friend: Friend, order: Order) -> Bool {
     :stack | :back | :hanging => match order {
       :climb => @has_room_to_climb(friend)
       :brace | :wipe | :rest | :down => true
-      :grab | :swap(_) => false
+      :grab => @prize_for(friend) is not none
+      :swap(_) => false
     }
   }
 }
@@ -51,6 +52,36 @@ fn Round.has_room_to_climb(self, friend: Friend) -> Bool {
   tower = @team.tower
   is_pinned = tower.place(friend) is :stacked(_) and tower.stack.last() != friend
   not is_pinned and tower.feet(friend) < motion.ceiling(friend, @pole.height)
+}
+
+// The position of the prize that someone would get if they grabbed now.
+pub fn Round.prize_for(self, friend: Friend) -> Int? {
+  claim if result is some(at) {
+    0 <= at < @prizes.all.size and can_take(@team, friend, @prizes.all[at])
+  }
+
+  if not @team.tower.place(friend).is_holding_on() or @team.slip(friend) is not none { return none }
+  @prizes.best_for(friend, @team.tower.shoulders(friend))
+}
+
+// The prize is still there, and the friend is holding on firmly, within an arm's length of it.
+spec fn can_take(team: Team, friend: Friend, hung: Hung) -> Bool {
+  rise = hung.height - (team.tower.feet(friend) + friend.shoulders)
+  reach = friend.arm + hung.prize.radius
+  hung.taker is none
+    and team.tower.place(friend) is :stacked(_) | :clinging(_)
+    and team.slip(friend) is none
+    and hung.out * hung.out + rise * rise <= reach * reach
+}
+
+// Each prize is as it was, unless it has just been taken by someone who could take it.
+spec fn is_fairly_taken(before: Prizes, after: Prizes, team: Team) -> Bool {
+  after.all.size == before.all.size and every at, hung in before.all {
+    after.all[at] == hung
+      or (after.all[at].taker is some(friend)
+        and can_take(team, friend, hung)
+        and after.all[at].prize == hung.prize)
+  }
 }
 
 // An order that can't be followed is ignored, and so is one that's being followed already.
@@ -76,15 +107,38 @@ pub fn Round.tick(edit self) {
 
   // The grease that's on the pole, shirts, hands and ground still adds up to what there was.
   claim @team.grease.total == old @team.grease.total
+  claim is_fairly_taken(old @prizes, @prizes, old @team)
   claim if old @is_over() { self == old self }
 
   if @is_over() { return }
 
   slipping = Friend.all.filter(friend => @team.slip(friend) is not none)
+  @untie_prizes()
   work(edit @team)
   motion.move_team(edit @team, slipping, @pole.height)
   @falls += slipping.size
   @ticks += 1
+}
+
+// Whoever is grabbing works at the best prize in their reach, and braces when there's none left.
+fn Round.untie_prizes(edit self) {
+  claim is_fairly_taken(old @prizes, @prizes, old @team)
+  claim @team.tower == old @team.tower and @team.grease == old @team.grease
+
+  var finished = List<Friend>()
+  for friend in Friend.all {
+    climber = @team.climber(friend)
+    if climber.order is :grab and @prize_for(friend) is some(at) {
+      if climber.ticks < @prizes.all[at].prize.seconds * ticks_a_second { continue }
+      @prizes.award(at, friend, @team.tower.shoulders(friend))
+    }
+
+    if climber.order is :grab { finished.push(friend) }
+  }
+
+  for friend in finished {
+    @team.climber(friend).begin(if @prize_for(friend) is none { :brace } else { :grab })
+  }
 }
 
 fn work(edit team: Team) {

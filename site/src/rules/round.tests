@@ -115,3 +115,66 @@ test "the round ends when time is up, and takes no more orders" {
   run(edit round, 5)
   expect round.seconds_left() == 0 and round.is_over() and not round.can_order(:agus, :climb)
 }
+
+fn takers(round: Round) -> List<Friend?> { round.prizes.all.map(hung => hung.taker) }
+
+test "a prize can only be grabbed from within reach, and takes a moment to untie" {
+  var round = Round(:lane)
+  build(edit round, [:bambang, :butet])
+  expect not round.can_order(:butet, :grab) and not round.can_order(:dewi, :grab)
+  build(edit round, [:dewi])
+  round.give(:dewi, :grab)
+  run(edit round, 1)
+  expect round.prizes.won().is_empty()
+  round.tick()
+  expect takers(round) == [none, :dewi, none, none, none, none]
+}
+
+test "a grabber takes each prize in reach in turn, and then braces" {
+  var round = Round(:lane)
+  build(edit round, [:bambang, :butet, :dewi])
+  round.give(:dewi, :grab)
+  run(edit round, 5)
+  expect takers(round) == [:dewi, :dewi, none, none, none, none]
+  expect round.team.climber(:dewi).order == :brace and not round.can_order(:dewi, :grab)
+}
+
+test "a grab that's interrupted has to start again, but one that's repeated doesn't" {
+  var round = Round(:lane)
+  build(edit round, [:bambang, :butet, :dewi])
+  round.give(:dewi, :grab)
+  run(edit round, 1)
+  var interrupted = copy round
+  interrupted.give(:dewi, :brace)
+  interrupted.give(:dewi, :grab)
+  interrupted.tick()
+  round.give(:dewi, :grab)
+  round.tick()
+  expect interrupted.prizes.won().size == 0 and round.prizes.won().size == 1
+}
+
+type Pause = Int where 0 <= it <= 60
+data Shout { friend: Friend, order: Order, pause: Pause }
+
+// The heavy ones are stacked first, since random orders would seldom get off the ground.
+test "whatever is shouted, nobody leaps, sinks or climbs off the pole" (
+  pole: Pole,
+  shouts: List<Shout>,
+) {
+  var round = Round(pole)
+  build(edit round, [:bambang, :butet, :wayan])
+  for shout in shouts {
+    round.give(shout.friend, shout.order)
+    for _ in 0..shout.pause {
+      before = copy round.team.tower
+      round.tick()
+      for friend in Friend.all {
+        expect round.team.tower.feet(friend) >= 0
+        expect round.team.tower.shoulders(friend) < pole.height
+
+        // The most is when the tallest relieves the shortest.
+        expect (round.team.tower.feet(friend) - before.feet(friend)).abs() <= 30
+      }
+    }
+  }
+}
