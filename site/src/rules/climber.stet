@@ -47,14 +47,15 @@ table share_of_hug(footing: Footing, order: Order) -> Int {
 // One tick of work or of rest. Legs tire in proportion to their load.
 pub fn Climber.tire(edit self, friend: Friend, footing: Footing, load: Int) {
   @ticks += 1
-  @legs = (@legs + legs_change(footing, @order) - 110 * load / friend.legs).clamp(0, fresh)
+  @legs = (@legs + legs_change(footing, @order) - 100 * load / friend.legs).clamp(0, fresh)
   @arms = (@arms + arms_change(footing, @order)).clamp(0, fresh)
 }
 
 table legs_change(footing: Footing, order: Order) -> Int {
   :ground           | :rest => 220
   :ground           | _     => 90
-  :stack            | :rest => 25
+  :stack            | :rest => 60
+  :stack            | _     => 25
   :back or :hanging | _     => -20
   _                 | _     => 0
 }
@@ -63,11 +64,11 @@ table arms_change(footing: Footing, order: Order) -> Int {
   :ground  | :rest          => 260
   :ground  | _              => 100
   :stack   | :rest          => 200
-  :stack   | :wipe or :grab => -75
-  :stack   | _              => -50
+  :stack   | :wipe or :grab => -60
+  :stack   | _              => -40
   :back    | :rest          => 0
   :back    | _              => -60
-  :hanging | _              => -170
+  :hanging | _              => -140
   :off     | _              => 0
 }
 

@@ -5,8 +5,8 @@ import ./prizes { Hung, Prize, Prizes }
 // `coat` is how thickly the pole is greased at its foot, in percent. It's thicker higher up.
 pub table Pole | title: Str         | height: Int | coat: Int | seconds: Int {
   lane         | "Back Lane"        | 600         | 60        | 180
-  square       | "Village Square"   | 740         | 75        | 240
-  final        | "Independence Cup" | 860         | 90        | 300
+  square       | "Village Square"   | 780         | 75        | 240
+  final        | "Independence Cup" | 900         | 90        | 300
 }
 
 pub fn Pole.grease(self) -> Grease {

@@ -95,6 +95,14 @@ pub fn Round.give(edit self, friend: Friend, order: Order) {
   }
 }
 
+// Whether an order would make someone slip as soon as it was followed.
+pub fn Round.is_reckless(self, friend: Friend, order: Order) -> Bool {
+  var after = copy self
+  after.give(friend, order)
+  after.tick()
+  after.falls > @falls or after.team.is_anyone_slipping()
+}
+
 pub fn Round.tick(edit self) {
   // Someone starts to fall exactly when their strength or their grip is exceeded.
   claim every friend: Friend {

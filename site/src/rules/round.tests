@@ -42,9 +42,9 @@ test "when weak legs buckle, those above lose their grip too, and the fall wipes
 
 test "legs that are left under a load give way in the end" {
   var round = Round(:lane)
-  build(edit round, [:butet, :bambang, :agus])
+  build(edit round, [:dewi, :bambang])
   while round.falls == 0 and not round.is_over() { round.tick() }
-  expect round.team.is_falling(:butet) and round.ticks > 30 * ticks_a_second
+  expect round.team.is_falling(:dewi) and round.ticks > 30 * ticks_a_second
 }
 
 test "a swap changes the base without bringing the tower down" {
@@ -177,4 +177,11 @@ test "whatever is shouted, nobody leaps, sinks or climbs off the pole" (
       }
     }
   }
+}
+
+test "an order is reckless if it would bring anyone down at once" {
+  var round = Round(:final)
+  build(edit round, [:bambang, :ujang])
+  expect round.is_reckless(:ujang, :climb) and round.is_reckless(:bambang, :down)
+  expect not round.is_reckless(:ujang, :wipe) and not round.is_reckless(:ujang, :down)
 }

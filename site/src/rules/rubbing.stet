@@ -4,7 +4,7 @@ import ./grease { band_height }
 import ./team { Team }
 
 // The thousandths of a band's grease that come off in a tick.
-const wiping_rate = 12
+const wiping_rate = 9
 const sliding_rate = 35
 const shinning_rate = 2
 

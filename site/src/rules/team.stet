@@ -31,7 +31,7 @@ pub fn Team.grip(self, friend: Friend) -> Int {
   shoulders = @tower.shoulders(friend)
   coat = (@grease.on_pole(shoulders) + @grease.on_pole(shoulders + 20)) / 2
   pole = 100 - 80 * min(coat, full_coat) / full_coat
-  hands = 100 - 30 * min(@grease.on_hands(friend), hands_capacity) / hands_capacity
+  hands = 100 - 25 * min(@grease.on_hands(friend), hands_capacity) / hands_capacity
   arms = @climber(friend).hold(@footing(friend))
   friend.hug * pole * hands * arms / 1_000_000
 }
@@ -88,7 +88,7 @@ pub fn Team.load(self, friend: Friend) -> Int {
 pub fn Team.grip_needed(self, friend: Friend) -> Int {
   match @footing(friend) {
     :hanging => friend.weight
-    :stack | :back if @tower.feet(friend) > 0 => (friend.weight + @load(friend)) / 8
+    :stack | :back if @tower.feet(friend) > 0 => (friend.weight + @load(friend)) / 6
     else => 0
   }
 }
@@ -107,6 +107,18 @@ pub fn Team.slip(self, friend: Friend) -> Slip? {
   if @grip_needed(friend) > @grip(friend) { return :grip }
   none
 }
+
+pub fn Team.is_anyone_slipping(self) -> Bool { Friend.all.any(friend => @slip(friend) is not none) }
+
+// How near someone is to slipping, as the percentage of their strength or grip that's in use.
+pub fn Team.strain(self, friend: Friend) -> Int {
+  max(percent(@load(friend), @strength(friend)), percent(@grip_needed(friend), @grip(friend)))
+}
+
+fn percent(part: Int, whole: Int) -> Int { 100 * part / max(whole, 1) }
+
+// That's who a swap should relieve.
+pub fn Team.most_strained(self) -> Friend? { @tower.stack.max_by(friend => @strain(friend)) }
 
 // Weight passes down. Each friend in the stack bears the one on their shoulders and all of that
 // one's load, less what that one passes to the pole. They only bear more if someone is on their

@@ -66,9 +66,9 @@ test "greasy hands, tired arms and a free hand each weaken a grip" {
   expect team.grip(:wayan) == 90
   team.grease.wipe(0, :wayan, 320_000)
   for _ in 0..1000 { team.grease.seep(:wayan) }
-  expect team.grip(:wayan) == 63
+  expect team.grip(:wayan) == 67
   team.climber(:wayan).arms = 0
-  expect team.grip(:wayan) == 28
+  expect team.grip(:wayan) == 30
   team.climber(:wayan).begin(:wipe)
-  expect team.grip(:wayan) == 22
+  expect team.grip(:wayan) == 24
 }

@@ -1,0 +1,148 @@
+// What a sensible onlooker would suggest next. The page shows it, and tests follow it to check that
+// the game can be won.
+import ./climber { Order, fresh }
+import ./friends { Friend }
+import ./grease { full_coat, shirt_capacity }
+import ./motion
+import ./round { Round }
+import ./team { Team }
+
+// If there's nothing to do but watch, there's no `call`.
+pub data Advice { words: Text, call: (Friend, Order)? = none }
+
+pub fn advise(round: Round) -> Advice {
+  rescue(round)
+    else grab_prize(round)
+    else watch(round.team)
+    else recover(round)
+    else clean_pole(round)
+    else build_tower(round)
+    else go_on_alone(round)
+    else Advice { words: "Catch your breath." }
+}
+
+fn suggest(round: Round, friend: Friend, order: Order, take words: Text) -> Advice? {
+  is_new = round.team.climber(friend).order != order
+  if not is_new or not round.can_order(friend, order) or round.is_reckless(friend, order) {
+    return none
+  }
+
+  Advice { words, call: (friend, order) }
+}
+
+fn rescue(round: Round) -> Advice? {
+  team = round.team
+  for friend in Friend.all {
+    if team.footing(friend) is :hanging and team.grip(friend) < friend.weight + 3 {
+      words = "{friend.title} can't hang on much longer. Rest, to come back down to the shoulders."
+      return suggest(round, friend, :rest, words)
+    }
+  }
+
+  tired = try team.most_strained()
+  if team.strain(tired) < 80 { return none }
+  if Friend.all.any(friend => team.climber(friend).order is :swap(_)) { return none }
+  helper = try resting(team).max_by(friend => team.strength(friend))
+  if not is_ready(team, helper) or team.load(tired) * 100 > team.strength(helper) * 70 {
+    return none
+  }
+
+  suggest(round, helper, :swap(tired), "{tired.title} is nearly spent. Swap {helper.title} in!")
+}
+
+fn resting(team: Team) -> List<Friend> {
+  Friend.all.filter(friend => team.footing(friend) is :ground)
+}
+
+fn is_ready(team: Team, friend: Friend) -> Bool {
+  climber = team.climber(friend)
+  team.grease.on_hands(friend) == 0 and min(climber.legs, climber.arms) >= fresh * 9 / 10
+}
+
+fn grab_prize(round: Round) -> Advice? {
+  for friend in Friend.all {
+    if round.team.footing(friend) is :back { continue }
+    prize = round.prizes.all[round.prize_for(friend) else continue].prize
+    words = "{friend.title} can reach the {prize.title.lower_ascii()}. Grab it!"
+    if suggest(round, friend, :grab, words) is some(advice) { return advice }
+  }
+
+  none
+}
+
+fn watch(team: Team) -> Advice? {
+  for friend in Friend.all {
+    if team.footing(friend) is :off {
+      return Advice { words: "Wait for {friend.title} to get up." }
+    }
+
+    match team.climber(friend).order {
+      :climb | :swap(_) => return Advice { words: "Up you go, {friend.title}! Watch the bars." }
+      :grab => return Advice { words: "Hold still while {friend.title} undoes the knot." }
+      else => {}
+    }
+  }
+
+  none
+}
+
+// Whoever comes down gets clean, and then gets their breath back.
+fn recover(round: Round) -> Advice? {
+  team = round.team
+  for friend in resting(team) {
+    is_dirty = team.grease.on_shirt(friend) + team.grease.on_hands(friend) > 0
+    advice = if is_dirty {
+      suggest(round, friend, :wipe, "{friend.title} is covered in grease. Wipe it off in the dust.")
+    } else {
+      suggest(round, friend, :rest, "{friend.title} is clean. Now rest.")
+    }
+
+    if advice is not none { return advice }
+  }
+
+  none
+}
+
+// The base has the ground to stand on, so it's those above who need a clean pole.
+fn clean_pole(round: Round) -> Advice? {
+  team = round.team
+  top = try team.tower.stack.last()
+  if team.tower.stack.size == 1 { return none }
+
+  coat = team.grease.on_pole(team.tower.shoulders(top) + 20) * 100 / full_coat
+  has_room = team.grease.on_shirt(top) < shirt_capacity - 5000
+  if team.climber(top).order is :wipe {
+    if coat > 18 and has_room {
+      return Advice { words: "That's it, {top.title}. Keep wiping." }
+    }
+
+    return suggest(round, top, :brace, "That will do. Brace, {top.title}, and let the pole help.")
+  }
+
+  if coat <= 30 or not has_room { return none }
+  suggest(round, top, :wipe, "The pole is slick where {top.title} is holding it. Wipe it!")
+}
+
+fn build_tower(round: Round) -> Advice? {
+  if Friend.all.any(friend => round.team.footing(friend) is :hanging) { return none }
+  next = try resting(round.team).first()
+  if round.team.tower.top() > motion.ceiling(next, round.pole.height) { return none }
+  if not is_ready(round.team, next) { return Advice { words: "Give {next.title} a moment." } }
+  words = if round.team.tower.stack.is_empty() {
+    "The heaviest go at the bottom. Tell {next.title} to climb."
+  } else {
+    "Add another pair of shoulders. Tell {next.title} to climb."
+  }
+
+  suggest(round, next, :climb, words)
+}
+
+fn go_on_alone(round: Round) -> Advice? {
+  top = try round.team.tower.stack.last()
+  if round.team.climber(top).arms < fresh * 9 / 10 {
+    return suggest(round, top, :rest, "{top.title} needs fresh arms for the last stretch. Rest.")
+      else Advice { words: "Let {top.title}'s arms recover." }
+  }
+
+  suggest(round, top, :climb, "There's no room for another. {top.title} has to climb on alone!")
+}
