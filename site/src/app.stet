@@ -2,14 +2,14 @@ import browser
 import ./art/stage { Stage }
 import ./rules/round { Round }
 
-var round = Round(:lane)
+var round = Round(:final)
 
 fn animate(canvas: HTMLCanvasElement) {
   var stage = Stage(@round)
   var last_frame = await Window.next_frame()
   loop {
     now = await Window.next_frame()
-    stage.advance(min(now - last_frame, 250.0) / 1000.0)
+    stage.advance(@round, min(now - last_frame, 250.0) / 1000.0)
     last_frame = now
     stage.draw(canvas, @round)
   }
