@@ -1,8 +1,21 @@
 import browser
 import ./art/stage { Stage }
+import ./rules/coach
 import ./rules/round { Round }
 
 var round = Round(:final)
+
+// The coach plays by itself, so that there's something to watch.
+task play {
+  loop {
+    await sleep(50ms)
+    if @round.ticks % 10 == 0 and coach.advise(@round).call is some((friend, order)) {
+      @round.give(friend, order)
+    }
+
+    @round.tick()
+  }
+}
 
 fn animate(canvas: HTMLCanvasElement) {
   var stage = Stage(@round)

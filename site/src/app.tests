@@ -21,3 +21,13 @@ test "a prize is drawn where the rules have hung it" {
   screen = tab.color_at(css("canvas"), 640.0 - 86.0 * scale, 800.0 - (85.0 + 828.0) * scale)
   expect (screen.r, screen.g, screen.b) == (0x2f, 0x9a, 0x62)
 }
+
+test "the base is drawn beside the pole, in his own shirt" {
+  tab = open_tab("/")
+
+  // By now Butet has finished climbing over him.
+  wait(4s)
+  scale = 800.0 / 1095.0
+  shirt = tab.color_at(css("canvas"), 640.0 - 50.0 * scale, 800.0 - (85.0 + 88.0) * scale)
+  expect (shirt.r, shirt.g, shirt.b) == (0xe8, 0x45, 0x3c)
+}

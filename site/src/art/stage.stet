@@ -1,21 +1,32 @@
 // The picture of a round. It only shows what the rules have decided, and smooths over their ticks.
 import browser
+import /site/src/rules/friends { Friend }
 import /site/src/rules/round { Round }
 import ./camera { Camera, Shot, whole_pole }
+import ./figure { Pose }
 import ./landscape
 import ./loot { Loot }
+import ./pen { Pen, at, easing }
 import ./pole
+import ./poses { mood_of, pose_of }
 import ./village
 
-pub type Stage { shot: Shot, loot: Loot, time: F64 = 0.0 }
+pub type Stage { shot: Shot, loot: Loot, poses: List<Pose>, time: F64 = 0.0 }
 
 pub fn Stage.new(round: Round) -> Stage {
-  Stage { shot: whole_pole(round.pole.height), loot: Loot(round) }
+  Stage {
+    shot: whole_pole(round.pole.height),
+    loot: Loot(round),
+    poses: Friend.all.map(friend => pose_of(round, friend, 0.0)),
+  }
 }
 
 pub fn Stage.advance(edit self, round: Round, seconds: F64) {
   @time += seconds
   @loot.advance(round, seconds)
+  for i, friend in Friend.all {
+    @poses[i] += (pose_of(round, friend, @time) - @poses[i]) * easing(16.0, seconds)
+  }
 }
 
 pub fn Stage.draw(self, canvas: HTMLCanvasElement, round: Round) {
@@ -25,5 +36,25 @@ pub fn Stage.draw(self, canvas: HTMLCanvasElement, round: Round) {
   village.draw(pen, camera, @time, 0.0)
   loot.draw_hanging(pen, round, @time)
   pole.draw(pen, round.pole.height, round.team.grease)
+  @draw_team(pen, round)
   @loot.draw_won(pen, round, @time)
+}
+
+// The highest are drawn first, so that each head is in front of the legs that stand over it.
+fn back_to_front(round: Round) -> List<Friend> {
+  team = round.team
+  Friend.all.sorted_by(friend => (team.footing(friend) is not :stack, -team.tower.feet(friend)))
+}
+
+fn Stage.draw_team(self, pen: Pen, round: Round) {
+  for pose in @poses {
+    lowest = min(pose.left_foot.y, pose.right_foot.y)
+    if lowest < 20.0 {
+      pen.oval(at(pose.hip.x, min(lowest, 0.0)), 36.0, 7.0, "#5a3a1a33")
+    }
+  }
+
+  for friend in back_to_front(round) {
+    figure.draw(pen, friend, @poses[Int(friend)], mood_of(round.team, friend), round.team.grease)
+  }
 }
