@@ -1,6 +1,7 @@
 // What a sensible onlooker would suggest next. The page shows it, and tests follow it to check that
 // the game can be won.
 import ./climber { Order, fresh }
+import ./commands
 import ./friends { Friend }
 import ./grease { full_coat, shirt_capacity }
 import ./motion
@@ -39,14 +40,10 @@ fn rescue(round: Round) -> Advice? {
     }
   }
 
-  tired = try team.most_strained()
+  tired = try commands.next_to_relieve(team)
   if team.strain(tired) < 80 { return none }
-  if Friend.all.any(friend => team.climber(friend).order is :swap(_)) { return none }
-  helper = try resting(team).max_by(friend => team.strength(friend))
-  if not is_ready(team, helper) or team.load(tired) * 100 > team.strength(helper) * 70 {
-    return none
-  }
-
+  helper = try commands.substitute_for(team, tired)
+  if not is_ready(team, helper) or not commands.can_stand_in(team, helper, tired) { return none }
   suggest(round, helper, :swap(tired), "{tired.title} is nearly spent. Swap {helper.title} in!")
 }
 

@@ -97,6 +97,8 @@ pub fn Round.give(edit self, friend: Friend, order: Order) {
 
 // Whether an order would make someone slip as soon as it was followed.
 pub fn Round.is_reckless(self, friend: Friend, order: Order) -> Bool {
+  if order is :swap(tired) { return @team.load(tired) > @team.strength(friend) }
+
   var after = copy self
   after.give(friend, order)
   after.tick()

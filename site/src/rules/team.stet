@@ -117,9 +117,6 @@ pub fn Team.strain(self, friend: Friend) -> Int {
 
 fn percent(part: Int, whole: Int) -> Int { 100 * part / max(whole, 1) }
 
-// That's who a swap should relieve.
-pub fn Team.most_strained(self) -> Friend? { @tower.stack.max_by(friend => @strain(friend)) }
-
 // Weight passes down. Each friend in the stack bears the one on their shoulders and all of that
 // one's load, less what that one passes to the pole. They only bear more if someone is on their
 // back.

@@ -1,0 +1,61 @@
+// The buttons on each friend's card, and the order that each one gives.
+import ./climber { Order }
+import ./friends { Friend }
+import ./round { Round }
+import ./team { Team }
+
+pub table Command | title: Str | about: Str {
+  climb           | "Climb"    | "Go up to the top of the tower. From the top, shin on up the pole alone."
+  brace           | "Brace"    | "Lock the knees and hug the pole, so that it takes some weight. This tires the arms."
+  wipe            | "Wipe"     | "Rub the pole's grease onto a shirt. On the ground, rub the shirt and hands clean."
+  rest            | "Rest"     | "Recover, with a looser grip. Someone who's hanging slides back to the shoulders."
+  grab            | "Grab"     | "Untie the best prize that's in reach."
+  swap            | "Swap"     | "Change a tired friend in the tower for a fresh one from the ground."
+  down            | "Down"     | "Slide to the ground. Anyone above has to hang on alone."
+}
+
+// Who has to do what, or none if the command can't be given now. A swap can be asked of either of
+// the two friends, and the other is chosen to suit.
+pub fn call_for(round: Round, friend: Friend, command: Command) -> (Friend, Order)? {
+  claim if result is some((who, order)) { round.can_order(who, order) }
+
+  call: (Friend, Order) = match command {
+    :climb => (friend, :climb)
+    :brace => (friend, :brace)
+    :wipe => (friend, :wipe)
+    :rest => (friend, :rest)
+    :grab => (friend, :grab)
+    :down => (friend, :down)
+    :swap if round.team.footing(friend) is :ground =>
+      (friend, :swap(try next_to_relieve(round.team)))
+    :swap => (try substitute_for(round.team, friend), :swap(friend))
+  }
+
+  if round.can_order(call.0, call.1) { call } else { none }
+}
+
+fn is_being_relieved(team: Team, tired: Friend) -> Bool {
+  Friend.all.any(friend => team.climber(friend).order == :swap(tired))
+}
+
+// Whoever in the stack is nearest to slipping, and has nobody on the way to help.
+pub fn next_to_relieve(team: Team) -> Friend? {
+  waiting = team.tower.stack.filter(friend => not is_being_relieved(team, friend))
+  waiting.max_by(friend => team.strain(friend))
+}
+
+// Of those who are free, and strong enough if any are, it's the nearest in weight.
+pub fn substitute_for(team: Team, tired: Friend) -> Friend? {
+  if is_being_relieved(team, tired) { return none }
+
+  free = Friend.all.filter(
+    friend => team.footing(friend) is :ground and team.climber(friend).order is :rest | :wipe
+  )
+  free.min_by(
+    friend => (not can_stand_in(team, friend, tired), (friend.weight - tired.weight).abs())
+  )
+}
+
+pub fn can_stand_in(team: Team, friend: Friend, tired: Friend) -> Bool {
+  team.load(tired) * 100 <= team.strength(friend) * 80
+}

@@ -1,0 +1,35 @@
+import ./round { build }
+
+fn three_high() -> Round {
+  var round = Round(:lane)
+  build(edit round, [:bambang, :agus, :dewi])
+  round
+}
+
+test "a swap that's asked of someone in the tower calls up the friend who is most like them" {
+  round = three_high()
+  expect call_for(round, :bambang, :swap) == (Friend.butet, Order.swap(:bambang))
+  expect call_for(round, :dewi, :swap) == (Friend.wayan, Order.swap(:dewi))
+}
+
+test "a swap that's asked of someone on the ground relieves whoever is nearest to slipping" {
+  round = three_high()
+  expect round.team.strain(:agus) > max(round.team.strain(:bambang), round.team.strain(:dewi))
+  expect call_for(round, :butet, :swap) == (Friend.butet, Order.swap(:agus))
+}
+
+test "asking twice doesn't send a second friend" {
+  var round = three_high()
+  round.give(:butet, :swap(:bambang))
+  expect call_for(round, :bambang, :swap) is none
+}
+
+test "there's no swap with nobody in the tower" {
+  expect call_for(Round(:lane), :butet, :swap) is none
+}
+
+test "a swap is reckless if the newcomer couldn't bear the load" {
+  round = three_high()
+  expect round.is_reckless(:ujang, :swap(:bambang))
+    and not round.is_reckless(:butet, :swap(:bambang))
+}
