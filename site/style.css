@@ -2,20 +2,67 @@
 
 @palette { color: #d8262c; gray: warm }
 
+:root {
+  --font-sans: ui-rounded, "Trebuchet MS", system-ui, sans-serif;
+  --font-heading: var(--font-sans);
+  --radius: 10px;
+  --ink: #2b1a14;
+  --faint-ink: #6d5647;
+  --paper: #fffaf0;
+  --cream: #f8ead0;
+  --edge: #e2cda6;
+  --red: #d8262c;
+  --gold: #ffc531;
+}
+
 .game {
   display: grid;
+  grid-template-columns: minmax(0, 1fr) 28rem;
   height: 100dvh;
+  color: var(--ink);
+  background: var(--cream);
 }
 
 .stage {
   position: relative;
-  min-height: 0;
   overflow: hidden;
+  background: #a9e0f0;
 }
 
-.stage > canvas {
+/* The stripe along its edge is the red and white of the bunting. */
+.panel {
+  display: flex;
+  flex-direction: column;
+  gap: 0.5rem;
+  padding: 0.6rem 0.7rem 0.6rem 1.1rem;
+  overflow-y: auto;
+  background: repeating-linear-gradient(var(--red) 0 22px, var(--paper) 0 44px) left / 7px 100% no-repeat;
+}
+
+.tools {
   position: absolute;
-  inset: 0;
-  width: 100%;
-  height: 100%;
+  top: 0.75rem;
+  right: 0.75rem;
+  display: flex;
+  gap: 0.35rem;
+}
+
+.tools button {
+  border: 0;
+  border-radius: 50%;
+  background: #fffaf0e6;
+  color: var(--ink);
+}
+
+.paused {
+  position: absolute;
+  bottom: 0.6rem;
+  left: 50%;
+  translate: -50%;
+  margin: 0;
+  padding: 0.3rem 1rem;
+  border-radius: 2rem;
+  background: var(--ink);
+  color: var(--paper);
+  white-space: nowrap;
 }

@@ -1,37 +1,18 @@
-import browser
-import ./art/stage { Stage }
-import ./rules/coach
-import ./rules/round { Round }
-
-var round = Round(:final)
-
-// The coach plays by itself, so that there's something to watch.
-task play {
-  loop {
-    await sleep(50ms)
-    if @round.ticks % 10 == 0 and coach.advise(@round).call is some((friend, order)) {
-      @round.give(friend, order)
-    }
-
-    @round.tick()
-  }
-}
-
-fn animate(canvas: HTMLCanvasElement) {
-  var stage = Stage(@round)
-  var last_frame = await Window.next_frame()
-  loop {
-    now = await Window.next_frame()
-    stage.advance(@round, min(now - last_frame, 250.0) / 1000.0)
-    last_frame = now
-    stage.draw(canvas, @round)
-  }
-}
+import widgets/tooltips
+import ./game
+import ./views/roster { Roster }
+import ./views/scene { Scene }
+import ./views/scoreboard { PauseButton, Scoreboard }
 
 view Page() {
   <main class="game light">
     <div class="stage">
-      <canvas role="img" aria-label="The pole" on.mount={await animate(element)}></canvas>
+      <Scene/>
+      <Scoreboard/>
+      <div class="tools"><PauseButton/></div>
+      if game.is_paused { <p class="paused">"Paused. You can still give orders."</p> }
     </div>
+    <div class="panel"><Roster/></div>
+    <tooltips.Tooltips delay={700ms}/>
   </main>
 }

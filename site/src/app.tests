@@ -1,33 +1,105 @@
-import test_tabs { css, open_tab, wait }
+import test_tabs { BrowserTab, css, wait }
+import ./helpers { is_on, stack_up, start_round, text_of }
 
 with test_tabs
 
-test "the pole starts black with grease, against a blue sky" {
-  tab = open_tab("/")
-  wait(100ms)
-  box = tab.bounding_box(css("canvas"))
-  expect tab.color_at(css("canvas"), box.width / 2.0 + 1.0, box.height / 3.0).r < 70
-  expect tab.color_at(css("canvas"), box.width / 2.0, 2.0).b > 200
+// The two numbers in a badge such as "Load 120/250".
+fn force(tab: BrowserTab, id: Str, label: Str) -> (Int, Int) {
+  badges = tab.texts(css("#{id} .force")).filter_map(badge => badge.strip_prefix("{label} "))
+  (demand, limit) = badges[0].cut('/')
+  (demand.to_int() else panic("no demand"), limit?.to_int() else panic("no limit"))
 }
 
-test "a prize is drawn where the rules have hung it" {
-  tab = open_tab("/")
-  wait(100ms)
-
-  // The middle of the television is 86 cm to the left of the pole, and 838 cm up, with a green hill
-  // just under it. The 800 pixels
-  // show 1,095 cm, from 85 cm below the ground.
-  scale = 800.0 / 1095.0
-  screen = tab.color_at(css("canvas"), 640.0 - 86.0 * scale, 800.0 - (85.0 + 828.0) * scale)
-  expect (screen.r, screen.g, screen.b) == (0x2f, 0x9a, 0x62)
+fn meter(tab: BrowserTab, id: Str, label: Str) -> Int {
+  value = tab.attribute(css("#{id} [aria-label={label}]"), "aria-valuenow")
+  value?.to_int() else panic("no meter")
 }
 
-test "the base is drawn beside the pole, in his own shirt" {
-  tab = open_tab("/")
+test "each card shows the weight above, less what the pole carries for those who brace" {
+  tab = start_round()
+  stack_up(tab, ["Bambang", "Agus", "Dewi"])
+  tab.click("Pause")
+  tab.click("Rest, Agus")
+  tab.click("Rest, Dewi")
+  expect ["bambang", "agus", "dewi"].map(id => force(tab, id, "Load").0) == [120, 52, 0]
+  expect force(tab, "agus", "Grip").0 == (68 + 52) / 6
 
-  // By now Butet has finished climbing over him.
+  tab.click("Brace, Dewi")
+  carried = force(tab, "dewi", "Grip").1 / 2
+  expect carried > 10
+  expect force(tab, "bambang", "Load").0 == 120 - carried
+  expect force(tab, "agus", "Load").0 == 52 - carried
+}
+
+test "a pause stops the clock, and an order that's given in it is followed afterward" {
+  tab = start_round()
+  wait(2500ms)
+  tab.click("Pause")
+  tab.click("Climb, Butet")
+  wait(5s)
+  expect text_of(tab, "[role=timer]") == "2:58"
+  expect text_of(tab, "#butet small") == "76 kg, climbing"
+  tab.click("Resume")
+  wait(2s)
+  expect text_of(tab, "[role=timer]") == "2:56"
+  expect text_of(tab, "#butet small") == "76 kg, bracing"
+}
+
+test "time in another tab doesn't count" {
+  tab = start_round()
+  wait(500ms)
+  tab.hide()
+  wait(1m)
+  tab.show()
+  wait(200ms)
+  expect ["3:00", "2:59"].has(text_of(tab, "[role=timer]"))
+}
+
+test "wiping fills a shirt and improves the grip, and wiping on the ground empties the shirt" {
+  tab = start_round()
+  stack_up(tab, ["Bambang", "Butet"])
+  slick = force(tab, "butet", "Grip").1
+  tab.click("Wipe, Butet")
+  wait(8s)
+  tab.click("Brace, Butet")
+  expect force(tab, "butet", "Grip").1 > slick + 20
+  expect meter(tab, "butet", "Shirt") > 30 and meter(tab, "butet", "Hands") > 3
+  expect meter(tab, "butet", "Arms") < 90 and meter(tab, "butet", "Legs") > 95
+  expect meter(tab, "bambang", "Shirt") == 0
+
+  tab.click("Down, Butet")
+  wait(2s)
+  tab.click("Wipe, Butet")
   wait(4s)
-  scale = 800.0 / 1095.0
-  shirt = tab.color_at(css("canvas"), 640.0 - 50.0 * scale, 800.0 - (85.0 + 88.0) * scale)
-  expect (shirt.r, shirt.g, shirt.b) == (0xe8, 0x45, 0x3c)
+  expect meter(tab, "butet", "Shirt") == 0 and meter(tab, "butet", "Hands") == 0
+}
+
+test "an order that's striped as reckless does bring someone down" {
+  tab = start_round()
+  stack_up(tab, ["Bambang", "Butet"])
+  expect tab.texts(css("#butet .reckless")) == ["Climb"]
+  tab.click("Climb, Butet")
+  wait(1500ms)
+  expect text_of(tab, "#butet small") == "76 kg, seeing stars"
+  expect tab.count(css("#butet .orders button:enabled")) == 0
+}
+
+test "Swap on a tired friend's card sends one helper, however often it's pressed" {
+  tab = start_round()
+  stack_up(tab, ["Bambang", "Agus"])
+  tab.double_click("Swap, Bambang")
+  expect text_of(tab, "#butet small") == "76 kg, off to help Bambang"
+  expect tab.count(css("small", text: "60 kg, resting")) == 1
+  wait(2s)
+  expect is_on(tab, "Brace, Butet") and is_on(tab, "Brace, Agus") and is_on(tab, "Rest, Bambang")
+}
+
+test "Grab is only offered within reach, and the winnings add up what it brings down" {
+  tab = start_round()
+  stack_up(tab, ["Bambang", "Butet", "Dewi"])
+  expect tab.is_disabled("Grab, Butet") and text_of(tab, ".winnings") == "Rp 0"
+  tab.click("Grab, Dewi")
+  wait(3s)
+  expect text_of(tab, ".winnings") == "Rp 65,000" and text_of(tab, ".tally") == "2 of 6 prizes"
+  expect tab.is_disabled("Grab, Dewi")
 }

@@ -1,0 +1,32 @@
+// Steps that the page's tests share.
+import test_tabs { BrowserTab, css, open_tab, wait }
+
+// A round on the first pole. Few frames are drawn, so that minutes of play pass quickly.
+pub fn start_round() -> BrowserTab {
+  tab = open_tab("/")
+  tab.set_frame_rate(5)
+  tab
+}
+
+// Sends each friend up in turn, and waits until they're bracing at the top.
+pub fn stack_up(tab: BrowserTab, names: [Str]) {
+  for name in names {
+    tab.click("Climb, {name}")
+    while not is_on(tab, "Brace, {name}") { wait(400ms) }
+  }
+}
+
+pub fn is_on(tab: BrowserTab, button: Str) -> Bool {
+  tab.attribute(button, "aria-pressed") == "true"
+}
+
+pub fn text_of(tab: BrowserTab, selector: Str) -> Text { tab.texts(css(selector)).join(" ") }
+
+// The scene's color, `x` centimeters to the right of the first pole and `y` above the ground.
+pub fn color_in_scene(tab: BrowserTab, x: F64, y: F64) -> Int {
+  // The canvas's height shows 795 cm, from 85 cm below the ground.
+  box = tab.bounding_box(css("#scene"))
+  scale = box.height / 795.0
+  color = tab.color_at(css("#scene"), box.width / 2.0 + x * scale, box.height - (85.0 + y) * scale)
+  (color.r << 16) | (color.g << 8) | color.b
+}

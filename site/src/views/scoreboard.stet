@@ -1,0 +1,25 @@
+// The time, the winnings and the pause button, which lie over the scene.
+import icons { Icon }
+import /site/src/game
+import /site/src/wording
+
+pub view Scoreboard() {
+  live prizes = game.round.prizes
+
+  <div class="scoreboard">
+    <h2>{game.round.pole.title}</h2>
+    <p role="timer" class.late={game.round.seconds_left() <= 20}>
+      {wording.clock(game.round.seconds_left())}
+    </p>
+    <p class="winnings">{wording.rupiah(@prizes.rupiah_won())}</p>
+    <p class="tally">"{@prizes.won().size} of {@prizes.all.size} prizes"</p>
+  </div>
+}
+
+pub view PauseButton() {
+  live label = if game.is_paused { "Resume" } else { "Pause" }
+
+  <button class="icon" aria-label={@label} data-tip={@label} on.click={game.toggle_pause()}>
+    <Icon name={if game.is_paused { icons.play } else { icons.pause }}/>
+  </button>
+}

@@ -1,0 +1,38 @@
+// How the page puts the round's facts into words.
+import ./rules/friends { Friend }
+import ./rules/round { Round }
+
+pub fn clock(seconds: Int) -> Text { "{seconds / 60}:{(seconds % 60).zero_pad(2)}" }
+
+pub fn rupiah(amount: Int) -> Text { "Rp {amount.with_commas()}" }
+
+pub fn activity(round: Round, friend: Friend) -> Text {
+  team = round.team
+  match (team.tower.place(friend), team.climber(friend).order) {
+    (:falling(_), _) => "falling!"
+    (:sprawled, _) => "seeing stars"
+    (:descending(_), _) | (_, :down) => "coming down"
+    (_, :swap(tired)) => "off to help {tired.title}"
+    (:ground, :wipe) => "cleaning up"
+    (_, :rest) if team.tower.is_hanging(friend) => "sliding back"
+    (_, :brace) if team.tower.is_hanging(friend) => "hanging on"
+    (_, :climb) => "climbing"
+    (_, :brace) => "bracing"
+    (_, :wipe) => "wiping"
+    (_, :rest) => "resting"
+    (_, :grab) => "grabbing"
+  }
+}
+
+// How worried to be about a `demand` on a `limit`.
+pub type Worry = safe | tight | critical
+
+pub fn worry(demand: Int, limit: Int) -> Worry {
+  if demand * 100 > limit * 87 {
+    :critical
+  } else if demand * 100 > limit * 68 {
+    :tight
+  } else {
+    :safe
+  }
+}
