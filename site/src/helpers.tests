@@ -22,11 +22,16 @@ pub fn is_on(tab: BrowserTab, button: Str) -> Bool {
 
 pub fn text_of(tab: BrowserTab, selector: Str) -> Text { tab.texts(css(selector)).join(" ") }
 
-// The scene's color, `x` centimeters to the right of the first pole and `y` above the ground.
-pub fn color_in_scene(tab: BrowserTab, x: F64, y: F64) -> Int {
+// The pixel that's `x` centimeters to the right of the first pole, and `y` above the ground.
+pub fn pixel_of(tab: BrowserTab, x: F64, y: F64) -> (F64, F64) {
   // The canvas's height shows 795 cm, from 85 cm below the ground.
   box = tab.bounding_box(css("#scene"))
   scale = box.height / 795.0
-  color = tab.color_at(css("#scene"), box.width / 2.0 + x * scale, box.height - (85.0 + y) * scale)
+  (box.width / 2.0 + x * scale, box.height - (85.0 + y) * scale)
+}
+
+pub fn color_in_scene(tab: BrowserTab, x: F64, y: F64) -> Int {
+  (left, top) = pixel_of(tab, x, y)
+  color = tab.color_at(css("#scene"), left, top)
   (color.r << 16) | (color.g << 8) | color.b
 }

@@ -24,6 +24,13 @@ pub fn activity(round: Round, friend: Friend) -> Text {
   }
 }
 
+// What the picture shows, for someone who can't see it.
+pub fn scene(round: Round) -> Text {
+  names = round.team.tower.stack.map(friend => friend.title)
+  if names.is_empty() { return "A greased pole, with no tower at it" }
+  "A tower at a greased pole. From the ground up: {names.join(", ")}"
+}
+
 // How worried to be about a `demand` on a `limit`.
 pub type Worry = safe | tight | critical
 

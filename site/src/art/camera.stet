@@ -7,7 +7,7 @@ pub data Shot { bottom: F64, height: F64, width: F64 }
 pub Shot is vector
 
 pub fn whole_pole(pole_height: Int) -> Shot {
-  Shot { bottom: -85.0, height: F64(pole_height) + 195.0, width: 660.0 }
+  Shot { bottom: -85.0, height: F64(pole_height) + 195.0, width: 680.0 }
 }
 
 // `width` and `height` are the canvas's, in CSS pixels, and `scale` is in pixels a centimeter.

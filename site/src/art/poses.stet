@@ -14,7 +14,7 @@ const back_x = -70.0
 const slide_x = 32.0
 
 // Where each friend waits.
-const homes = [-285.0, -212.0, -140.0, 135.0, 207.0, 278.0]
+const homes = [-298.0, -226.0, -154.0, 172.0, 236.0, 298.0]
 
 pub fn mood_of(team: Team, friend: Friend) -> Mood {
   climber = team.climber(friend)

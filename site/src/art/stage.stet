@@ -1,12 +1,14 @@
 // The picture of a round. It only shows what the rules have decided, and smooths over their ticks.
 import browser
+import /site/src/rules/climber { ticks_a_second }
 import /site/src/rules/friends { Friend }
 import /site/src/rules/round { Round }
 import ./camera { Camera, Shot, whole_pole }
 import ./figure { Pose }
+import ./gauges
 import ./landscape
 import ./loot { Loot }
-import ./pen { Pen, at, easing }
+import ./pen { Pen, Point, at, easing }
 import ./pole
 import ./poses { mood_of, pose_of }
 import ./village
@@ -29,15 +31,31 @@ pub fn Stage.advance(edit self, round: Round, seconds: F64) {
   }
 }
 
-pub fn Stage.draw(self, canvas: HTMLCanvasElement, round: Round) {
+pub fn Stage.draw(self, canvas: HTMLCanvasElement, round: Round, selected: Friend) {
   camera = Camera(@shot, F64(max(canvas.client_width, 1)), F64(max(canvas.client_height, 1)))
   pen = camera.pen_for(canvas) else return
-  landscape.draw(pen, camera, @time, 0.0)
+  landscape.draw(pen, camera, @time, dusk_of(round))
   village.draw(pen, camera, @time, 0.0)
   loot.draw_hanging(pen, round, @time)
   pole.draw(pen, round.pole.height, round.team.grease)
   @draw_team(pen, round)
   @loot.draw_won(pen, round, @time)
+  for i, friend in Friend.all { gauges.draw(pen, camera, round, friend, @poses[i]) }
+  gauges.mark_selected(pen, @poses[Int(selected)], @time)
+}
+
+fn dusk_of(round: Round) -> F64 { F64(round.ticks) / F64(round.pole.seconds * ticks_a_second) }
+
+// Who is under the pointer, or near enough for a finger.
+pub fn Stage.friend_at(self, event: PointerEvent) -> Friend? {
+  point = Camera(@shot, event.width, event.height).scene_point(event.x, event.y)
+  nearest = try Friend.all.min_by(friend => @distance_to(friend, point))
+  if @distance_to(nearest, point) < 85 { nearest } else { none }
+}
+
+fn Stage.distance_to(self, friend: Friend, point: Point) -> Int {
+  pose = @poses[Int(friend)]
+  (pose.hip.toward(pose.neck, 0.5) - point).length().to_int_clamped(0, 100_000)
 }
 
 // The highest are drawn first, so that each head is in front of the legs that stand over it.

@@ -1,5 +1,5 @@
-import test_tabs { wait }
-import /site/src/helpers { color_in_scene, stack_up, start_round }
+import test_tabs { BrowserTab, css, wait }
+import /site/src/helpers { color_in_scene, is_on, pixel_of, stack_up, start_round }
 
 with test_tabs
 
@@ -36,4 +36,34 @@ test "a prize hangs where the rules say, until it's taken" {
   tab.click("Grab, Agus")
   wait(5s)
   expect color_in_scene(tab, 72.0, 470.0) != kettle_body
+}
+
+test "the base's bar is filled as far as his load is of his strength" {
+  tab = start_round()
+  stack_up(tab, ["Bambang", "Butet"])
+  tab.click("Rest, Butet")
+  wait(1s)
+
+  // 76 kg of about 258 fills 27 of the bar's 92 pixels, which start 30 cm from the pole.
+  expect color_in_scene(tab, 30.0 + 23.0, 129.5) == 0x8fd482
+  expect color_in_scene(tab, 30.0 + 31.0, 129.5) == 0xfffaf0
+}
+
+fn click_in_scene(tab: BrowserTab, x: F64, y: F64) {
+  (left, top) = pixel_of(tab, x, y)
+  tab.point_at(css("#scene"), left, top)
+  tab.pointer_down()
+  tab.pointer_up()
+}
+
+test "a click on a friend selects them, wherever they've got to, and a click on the sky doesn't" {
+  tab = start_round()
+  stack_up(tab, ["Butet", "Agus"])
+  expect tab.name_of(css("#scene")) == "A tower at a greased pole. From the ground up: Butet, Agus"
+  click_in_scene(tab, 236.0, 100.0)
+  expect is_on(tab, "Select Dewi")
+  click_in_scene(tab, -33.0, 100.0)
+  expect is_on(tab, "Select Butet")
+  click_in_scene(tab, 250.0, 500.0)
+  expect is_on(tab, "Select Butet")
 }
