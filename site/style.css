@@ -66,3 +66,10 @@
   color: var(--paper);
   white-space: nowrap;
 }
+
+/* Toasts go over the sky, where they hide neither the tower nor the buttons. */
+.toasts {
+  --toasts-inset: 8.5rem auto auto 0.75rem;
+  width: min(15rem, 42vw);
+  font-size: 0.85rem;
+}

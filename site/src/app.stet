@@ -1,5 +1,7 @@
+import widgets/toasts
 import widgets/tooltips
 import ./game
+import ./views/notes { Coach, GreaseLedger, LoadSum }
 import ./views/roster { Roster }
 import ./views/scene { Scene }
 import ./views/scoreboard { PauseButton, Scoreboard }
@@ -12,7 +14,13 @@ view Page() {
       <div class="tools"><PauseButton/></div>
       if game.is_paused { <p class="paused">"Paused. You can still give orders."</p> }
     </div>
-    <div class="panel"><Roster/></div>
+    <div class="panel">
+      <Coach/>
+      <Roster/>
+      <LoadSum/>
+      <GreaseLedger/>
+    </div>
+    <toasts.ToastList/>
     <tooltips.Tooltips delay={700ms}/>
   </main>
 }

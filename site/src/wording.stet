@@ -1,6 +1,7 @@
 // How the page puts the round's facts into words.
 import ./rules/friends { Friend }
 import ./rules/round { Round }
+import ./rules/team { Team }
 
 pub fn clock(seconds: Int) -> Text { "{seconds / 60}:{(seconds % 60).zero_pad(2)}" }
 
@@ -21,6 +22,22 @@ pub fn activity(round: Round, friend: Friend) -> Text {
     (_, :wipe) => "wiping"
     (_, :rest) => "resting"
     (_, :grab) => "grabbing"
+  }
+}
+
+pub fn load_sum(team: Team, friend: Friend) -> Text {
+  (above, carried) = (team.weight_above(friend), team.friction_above(friend))
+  if above == 0 { return "Nobody is weighing on {friend.title}." }
+  "{friend.title} bears {team.load(friend)} kg: {above} above, less {carried} that the pole carries."
+}
+
+// Why someone is about to slip, or none if they aren't.
+pub fn slip(team: Team, friend: Friend) -> Text? {
+  name = friend.title
+  match try team.slip(friend) {
+    :legs => "{name}'s legs gave way under {team.load(friend)} kg. They could bear {team.strength(friend)}."
+    :grip =>
+      "{name} needed {team.grip_needed(friend)} kg of grip, and only had {team.grip(friend)}."
   }
 }
 

@@ -70,3 +70,20 @@ pub fn Grease.scrub(edit self, friend: Friend) {
   @hands[Int(friend)] -= from_hands
   @ground += from_shirt + from_hands
 }
+
+pub data Grams { pole: Int, shirts: Int, hands: Int, ground: Int }
+
+// Rounding the running totals, and not each part, keeps the figures adding up.
+pub fn Grease.in_grams(self) -> Grams {
+  claim result.pole + result.shirts + result.hands + result.ground == @total.floor_div(1000)
+  claim (result.pole * 1000 - @bands.sum()).abs() < 1000
+  claim (result.shirts * 1000 - @shirts.sum()).abs() < 1000
+  claim (result.hands * 1000 - @hands.sum()).abs() < 1000
+  claim (result.ground * 1000 - @ground).abs() < 1000
+
+  pole = @bands.sum().floor_div(1000)
+  with_shirts = (@bands.sum() + @shirts.sum()).floor_div(1000)
+  with_hands = (@total - @ground).floor_div(1000)
+  ground = @total.floor_div(1000) - with_hands
+  Grams { pole, shirts: with_shirts - pole, hands: with_hands - with_shirts, ground }
+}

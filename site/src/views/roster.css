@@ -110,3 +110,13 @@ small {
   background: repeating-linear-gradient(135deg, #ffd4cf 0 5px, var(--paper) 0 10px);
   color: #a3161b;
 }
+
+.orders button.advised { border-color: var(--ink); background: var(--gold) }
+
+@media (prefers-reduced-motion: no-preference) {
+  .advised { animation: beckon 0.7s infinite alternate }
+}
+
+@keyframes beckon {
+  to { box-shadow: 0 0 0 4px #ffc53188 }
+}

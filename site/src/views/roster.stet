@@ -106,6 +106,7 @@ view OrderButton(friend: Friend, command: Command) {
     aria-label="{command.title}, {friend.title}"
     aria-pressed={@is_current}
     disabled={@call is none}
+    class.advised={@call is not none and game.advice?.call == @call}
     class.reckless={@is_reckless}
     data-tip={if @is_reckless { "Someone will slip if you do this now." } else { command.about }}
     on.click={game.command(friend, command)}

@@ -1,0 +1,58 @@
+import test_tabs { BrowserTab, css, wait }
+import /site/src/helpers { stack_up, start_round, text_of }
+
+with test_tabs
+
+fn grams(tab: BrowserTab) -> List<Int> {
+  tab.texts(css(".ledger li"))
+    .map(row => row.cut(' ').0.replace(",", "").to_int() else panic("no grams"))
+}
+
+test "the ledger follows the grease from the pole to the ground, and always adds up" {
+  tab = start_round()
+
+  // Thirty bands, from 60% to 100% of 40 g, with each percentage rounded down.
+  expect grams(tab) == [954, 0, 0, 0]
+  stack_up(tab, ["Agus"])
+  tab.click("Wipe, Agus")
+  wait(6s)
+  wiped = grams(tab)
+  expect wiped.sum() == 954 and wiped[1] > 80 and wiped[2] < 5 and wiped[3] == 0
+  tab.click("Down, Agus")
+  wait(1s)
+  tab.click("Wipe, Agus")
+  wait(3s)
+  cleaned = grams(tab)
+  expect cleaned.sum() == 954 and cleaned[1..3] == [0, 0] and cleaned[3] > 80
+}
+
+test "the selected friend's load is spelled out" {
+  tab = start_round()
+  stack_up(tab, ["Bambang", "Agus", "Dewi"])
+  expect text_of(tab, ".sum") == "Nobody is weighing on Dewi."
+  tab.click("Pause")
+  tab.click("Rest, Agus")
+  tab.click("Select Bambang")
+
+  // Dewi's grip up there is 26 kg after the climb, and bracing passes half of it to the pole.
+  expect tab.texts(css("#dewi .force"))[1] == "Grip 8/26"
+  expect text_of(tab, ".sum") == "Bambang bears 107 kg: 120 above, less 13 that the pole carries."
+}
+
+test "a collapse is explained once, by whoever started it" {
+  tab = start_round()
+  stack_up(tab, ["Dewi", "Agus"])
+  tab.click("Rest, Agus")
+  tab.click("Climb, Bambang")
+  wait(2s)
+  expect tab.count(css(".toast")) == 1
+  expect tab.has_text(css(".toast"), "Dewi's legs gave way under 154 kg. They could bear 107.")
+}
+
+test "the tip lights up the button that it names, until tips are switched off" {
+  tab = start_round()
+  expect text_of(tab, ".coach p") == "The heaviest go at the bottom. Tell Bambang to climb."
+  expect tab.name_of(css(".advised")) == "Climb, Bambang"
+  tab.click("Tips")
+  expect tab.count(css(".advised")) == 0
+}
