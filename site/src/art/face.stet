@@ -52,7 +52,7 @@ fn behind_face(pen: Pen, friend: Friend) {
   match friend {
     :butet => {
       pen.disc(at(0.0, 22.0), 9.0, hair)
-      pen.disc(at(0.0, 2.0), 20.0, hair)
+      pen.disc(at(0.0, 4.0), 20.0, hair)
     }
     :dewi => {
       pen.polygon(

@@ -1,9 +1,12 @@
 // The picture of a round. It only shows what the rules have decided, and smooths over their ticks.
 import browser
 import /site/src/rules/climber { ticks_a_second }
+import /site/src/rules/events { Event }
 import /site/src/rules/friends { Friend }
 import /site/src/rules/round { Round }
+import /site/src/wording
 import ./camera { Camera, Shot, whole_pole }
+import ./effects { Effects }
 import ./figure { Pose }
 import ./gauges
 import ./landscape
@@ -13,12 +16,20 @@ import ./pole
 import ./poses { mood_of, pose_of }
 import ./village
 
-pub type Stage { shot: Shot, loot: Loot, poses: List<Pose>, time: F64 = 0.0 }
+pub type Stage {
+  shot: Shot,
+  loot: Loot,
+  poses: List<Pose>,
+  effects: Effects,
+  cheer: F64 = 0.0,
+  time: F64 = 0.0,
+}
 
 pub fn Stage.new(round: Round) -> Stage {
   Stage {
     shot: whole_pole(round.pole.height),
     loot: Loot(round),
+    effects: Effects(),
     poses: Friend.all.map(friend => pose_of(round, friend, 0.0)),
   }
 }
@@ -26,8 +37,35 @@ pub fn Stage.new(round: Round) -> Stage {
 pub fn Stage.advance(edit self, round: Round, seconds: F64) {
   @time += seconds
   @loot.advance(round, seconds)
+  @effects.advance(seconds)
+
+  // The taller the tower, the more excited the crowd stays.
+  @cheer += (F64(round.team.tower.stack.size) * 0.08 - @cheer) * easing(0.7, seconds)
   for i, friend in Friend.all {
     @poses[i] += (pose_of(round, friend, @time) - @poses[i]) * easing(16.0, seconds)
+    sweat = max(F64(round.team.strain(friend)) - 60.0, 0.0) * 0.3
+    @effects.trickle(:sweat, @poses[i].head() + at(0.0, 14.0), sweat, seconds)
+  }
+}
+
+const yelps = ["Aduh!", "Waaah!", "Licin!", "Awas!", "Aduuh!", "Eh, eh!"]
+
+pub fn Stage.react(edit self, event: Event) {
+  match event {
+    :slipped(friend) => {
+      @effects.spray(:grease, @poses[Int(friend)].right_hand)
+      @effects.shout(yelps[Int(friend)], @poses[Int(friend)].head() + at(-90.0, 0.0))
+    }
+    :landed(friend) => @effects.spray(:dust, at(@poses[Int(friend)].hip.x, 0.0))
+    :stood(friend, level) => if level > 0 {
+      @effects.shout("Hup!", @poses[Int(friend)].head() + at(-60.0, 10.0))
+    }
+    :took(friend, prize) => {
+      place = @poses[Int(friend)].head()
+      @cheer = 1.0
+      @effects.spray(:confetti, place)
+      @effects.shout("{prize.title}! {wording.rupiah(prize.rupiah)}", place + at(0.0, 45.0))
+    }
   }
 }
 
@@ -35,13 +73,14 @@ pub fn Stage.draw(self, canvas: HTMLCanvasElement, round: Round, selected: Frien
   camera = Camera(@shot, F64(max(canvas.client_width, 1)), F64(max(canvas.client_height, 1)))
   pen = camera.pen_for(canvas) else return
   landscape.draw(pen, camera, @time, dusk_of(round))
-  village.draw(pen, camera, @time, 0.0)
+  village.draw(pen, camera, @time, @cheer)
   loot.draw_hanging(pen, round, @time)
   pole.draw(pen, round.pole.height, round.team.grease)
   @draw_team(pen, round)
   @loot.draw_won(pen, round, @time)
   for i, friend in Friend.all { gauges.draw(pen, camera, round, friend, @poses[i]) }
   gauges.mark_selected(pen, @poses[Int(selected)], @time)
+  @effects.draw(pen, 1.0 / camera.scale)
 }
 
 fn dusk_of(round: Round) -> F64 { F64(round.ticks) / F64(round.pole.seconds * ticks_a_second) }

@@ -44,7 +44,12 @@ fn rescue(round: Round) -> Advice? {
   if team.strain(tired) < 80 { return none }
   helper = try commands.substitute_for(team, tired)
   if not is_ready(team, helper) or not commands.can_stand_in(team, helper, tired) { return none }
-  suggest(round, helper, :swap(tired), "{tired.title} is nearly spent. Swap {helper.title} in!")
+  suggest(
+    round,
+    helper,
+    :swap(tired),
+    "{tired.title} is close to slipping. Swap {helper.title} in!",
+  )
 }
 
 fn resting(team: Team) -> List<Friend> {

@@ -1,4 +1,4 @@
-canvas {
+div, canvas {
   position: absolute;
   inset: 0;
   width: 100%;
