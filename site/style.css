@@ -73,3 +73,5 @@
   width: min(15rem, 42vw);
   font-size: 0.85rem;
 }
+
+button.big { min-height: 3.2rem; border-radius: 14px; font-size: 1.15rem; font-weight: 800 }

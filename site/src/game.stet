@@ -1,10 +1,14 @@
 // The state of the page, and the clock that drives the round.
+import storage
+import widgets/dialog
 import widgets/toasts
 import ./rules/climber { ticks_a_second }
 import ./rules/coach
 import ./rules/commands { Command, call_for }
 import ./rules/events { Event }
 import ./rules/friends { Friend }
+import ./rules/poles { Pole }
+import ./rules/records { Records, score_of }
 import ./rules/round { Round }
 import ./wording
 
@@ -13,15 +17,49 @@ const tick_ms = 1000.0 / F64(ticks_a_second)
 // A hidden tab gets no frames, so a longer gap than this counts as a pause.
 pub const longest_frame_ms = 250.0
 
-pub var round = Round(:lane)
-pub var is_paused = false
-pub var selected = Friend.bambang
-pub var shows_tips = true
+// Behind the menu, the coach plays a round of its own.
+pub type Screen = menu | playing | photo
+
+pub var screen = Screen.menu
+pub var round = coach.warmed_up(:lane)
+
+// This changes whenever `round` is replaced by another.
+pub var round_number = 0
 
 // Everything that has happened in this round, in order.
 pub var history: List<Event> = []
 
-pub live advice: coach.Advice? = if @shows_tips { coach.advise(@round) } else { none }
+pub var is_paused = false
+pub var selected = Friend.bambang
+pub var shows_tips = true
+pub var is_record = false
+
+live saved_records = storage.slot("records", Records {})
+pub live best_scores = @saved_records.value
+
+pub live is_running = not @is_paused and not give_up.running
+
+pub live advice: coach.Advice? = if @shows_tips and not @round.is_over() {
+  coach.advise(@round)
+} else {
+  none
+}
+
+fn show(next: Screen, take fresh: Round) {
+  @screen = next
+  @round = fresh
+  @round_number += 1
+  @history = []
+  @is_paused = false
+}
+
+pub fn show_menu(pole: Pole) { show(:menu, coach.warmed_up(pole)) }
+
+pub fn start(pole: Pole) {
+  show(:playing, Round(pole))
+  @selected = :bambang
+  @shows_tips = pole is :lane
+}
 
 pub fn set_tips(is_on: Bool) { @shows_tips = is_on }
 pub fn toggle_pause() { @is_paused = not @is_paused }
@@ -33,8 +71,22 @@ pub fn command(friend: Friend, wanted: Command) {
   @round.give(who, order)
 }
 
+pub action give_up() {
+  skip if running
+
+  detail = "The team keeps what it has won, and poses for the photo."
+  if await dialog.confirm(
+    "Call it a day?",
+    detail: detail,
+    accept: "Take the photo",
+    decline: "Keep climbing",
+  ) {
+    @round.call_it_a_day()
+  }
+}
+
 task run_clock {
-  run while not @is_paused
+  run while @is_running and @screen is not :photo
 
   var last_frame = await Window.next_frame()
   var owed_ms = 0.0
@@ -50,10 +102,11 @@ task run_clock {
 }
 
 fn tick() {
+  if @screen is :menu and @round.ticks % 10 == 0 { coach.follow(edit @round) }
   before = copy @round
   @round.tick()
   @history.append(events.between(before, @round))
-  explain_fall(before)
+  if @screen is :playing { explain_fall(before) }
 }
 
 // One slip brings others down after it, and it's the first that the player needs to understand.
@@ -61,4 +114,23 @@ fn explain_fall(before: Round) {
   if Friend.all.any(friend => before.team.is_falling(friend)) { return }
   reason = Friend.all.filter_map(friend => wording.slip(before.team, friend)).first() else return
   if @round.falls > before.falls { toasts.show(reason, kind: :warning, duration: 6s) }
+}
+
+task finish_round {
+  run while @screen is :playing and @round.is_over()
+
+  (pole, score) = (@round.pole, score_of(@round))
+  @is_record = @saved_records.change(it => it.enter(pole, score))
+
+  // The last prize gets its moment before the camera moves.
+  if @round.prizes.are_all_won() { await sleep(2s) }
+  @is_paused = false
+  @screen = :photo
+}
+
+task repeat_demonstration {
+  run while @screen is :menu and @round.is_over()
+
+  await sleep(3s)
+  show(:menu, Round(@round.pole))
 }

@@ -5,6 +5,7 @@ import test_tabs { BrowserTab, css, open_tab, wait }
 pub fn start_round() -> BrowserTab {
   tab = open_tab("/")
   tab.set_frame_rate(5)
+  tab.click("Start climbing")
   tab
 }
 

@@ -1,5 +1,7 @@
 // How the page puts the round's facts into words.
 import ./rules/friends { Friend }
+import ./rules/poles { Pole }
+import ./rules/records { Score, score_of }
 import ./rules/round { Round }
 import ./rules/team { Team }
 
@@ -59,4 +61,29 @@ pub fn worry(demand: Int, limit: Int) -> Worry {
   } else {
     :safe
   }
+}
+
+pub fn pole(about: Pole) -> Text {
+  meters = F64(about.height) / 100.0
+  "{meters} m tall, {about.seconds / 60} minutes, {rupiah(about.prizes().rupiah_in_all())}"
+}
+
+pub fn score(best: Score) -> Text {
+  if best.stars == 3 { "everything, in {clock(best.seconds)}" } else { rupiah(best.rupiah) }
+}
+
+pub fn verdict(round: Round) -> Str {
+  match round.prizes.stars() {
+    0 => "Nothing but grease"
+    1 => "Something to take home"
+    2 => "A fine haul"
+    else => "Merdeka! The lot!"
+  }
+}
+
+pub fn story(round: Round) -> Text {
+  grams = round.team.grease.in_grams()
+  wiped = (grams.shirts + grams.hands + grams.ground).with_commas()
+  time = clock(score_of(round).seconds)
+  "{time} of climbing, {round.falls.with_noun("tumble", "tumbles")}, and {wiped} g of grease off the pole."
 }

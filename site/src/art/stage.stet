@@ -34,8 +34,15 @@ pub fn Stage.new(round: Round) -> Stage {
   }
 }
 
+// The camera and the friends glide to their places in a new round, and the rest starts afresh.
+pub fn Stage.begin(edit self, round: Round) {
+  @loot = Loot(round)
+  @effects = Effects()
+}
+
 pub fn Stage.advance(edit self, round: Round, seconds: F64) {
   @time += seconds
+  @shot += (whole_pole(round.pole.height) - @shot) * easing(5.0, seconds)
   @loot.advance(round, seconds)
   @effects.advance(seconds)
 
@@ -69,7 +76,8 @@ pub fn Stage.react(edit self, event: Event) {
   }
 }
 
-pub fn Stage.draw(self, canvas: HTMLCanvasElement, round: Round, selected: Friend) {
+// The gauges are only drawn while the player has someone selected.
+pub fn Stage.draw(self, canvas: HTMLCanvasElement, round: Round, selected: Friend?) {
   camera = Camera(@shot, F64(max(canvas.client_width, 1)), F64(max(canvas.client_height, 1)))
   pen = camera.pen_for(canvas) else return
   landscape.draw(pen, camera, @time, dusk_of(round))
@@ -78,8 +86,11 @@ pub fn Stage.draw(self, canvas: HTMLCanvasElement, round: Round, selected: Frien
   pole.draw(pen, round.pole.height, round.team.grease)
   @draw_team(pen, round)
   @loot.draw_won(pen, round, @time)
-  for i, friend in Friend.all { gauges.draw(pen, camera, round, friend, @poses[i]) }
-  gauges.mark_selected(pen, @poses[Int(selected)], @time)
+  if selected is some(chosen) {
+    for i, friend in Friend.all { gauges.draw(pen, camera, round, friend, @poses[i]) }
+    gauges.mark_selected(pen, @poses[Int(chosen)], @time)
+  }
+
   @effects.draw(pen, 1.0 / camera.scale)
 }
 

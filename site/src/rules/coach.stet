@@ -1,10 +1,11 @@
 // What a sensible onlooker would suggest next. The page shows it, and tests follow it to check that
 // the game can be won.
-import ./climber { Order, fresh }
+import ./climber { Order, fresh, ticks_a_second }
 import ./commands
 import ./friends { Friend }
 import ./grease { full_coat, shirt_capacity }
 import ./motion
+import ./poles { Pole }
 import ./round { Round }
 import ./team { Team }
 
@@ -20,6 +21,21 @@ pub fn advise(round: Round) -> Advice {
     else build_tower(round)
     else go_on_alone(round)
     else Advice { words: "Catch your breath." }
+}
+
+pub fn follow(edit round: Round) {
+  if advise(round).call is some((friend, order)) { round.give(friend, order) }
+}
+
+// A round that the coach has been playing for long enough to have a tower up.
+pub fn warmed_up(pole: Pole) -> Round {
+  var round = Round(pole)
+  for tick in 0..24 * ticks_a_second {
+    if tick % 10 == 0 { follow(edit round) }
+    round.tick()
+  }
+
+  round
 }
 
 fn suggest(round: Round, friend: Friend, order: Order, take words: Text) -> Advice? {

@@ -1,13 +1,8 @@
-import ./poles { Pole }
-
 // Plays to the end, and looks up to follow the advice once in so many ticks.
 fn follow_advice(pole: Pole, delay: Int) -> Round {
   var round = Round(pole)
   while not round.is_over() {
-    if round.ticks % delay == 0 and advise(round).call is some((friend, order)) {
-      round.give(friend, order)
-    }
-
+    if round.ticks % delay == 0 { follow(edit round) }
     round.tick()
   }
 

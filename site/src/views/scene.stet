@@ -7,8 +7,20 @@ import /site/src/wording
 pub view Scene() {
   var stage = Stage(game.round)
 
-  // How much of the round's history the stage has reacted to.
+  // Which round is on the stage, and how much of its history the stage has reacted to.
+  var round_shown = game.round_number
   var events_shown = 0
+
+  fn catch_up() {
+    if @round_shown != game.round_number {
+      @stage.begin(game.round)
+      @round_shown = game.round_number
+      @events_shown = 0
+    }
+
+    for event in game.history[@events_shown..] { @stage.react(event) }
+    @events_shown = game.history.size
+  }
 
   fn animate(canvas: HTMLCanvasElement) {
     var last_frame = await Window.next_frame()
@@ -16,10 +28,9 @@ pub view Scene() {
       now = await Window.next_frame()
       seconds = min(now - last_frame, game.longest_frame_ms) / 1000.0
       last_frame = now
-      for event in game.history[@events_shown..] { @stage.react(event) }
-      @events_shown = game.history.size
-      if not game.is_paused { @stage.advance(game.round, seconds) }
-      @stage.draw(canvas, game.round, game.selected)
+      catch_up()
+      if game.is_running { @stage.advance(game.round, seconds) }
+      @stage.draw(canvas, game.round, if game.screen is :playing { game.selected } else { none })
     }
   }
 

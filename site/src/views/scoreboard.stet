@@ -1,4 +1,4 @@
-// The time, the winnings and the pause button, which lie over the scene.
+// The time, the winnings and the round's buttons, which lie over the scene.
 import icons { Icon }
 import /site/src/game
 import /site/src/wording
@@ -12,14 +12,23 @@ pub view Scoreboard() {
       {wording.clock(game.round.seconds_left())}
     </p>
     <p class="winnings">{wording.rupiah(@prizes.rupiah_won())}</p>
-    <p class="tally">"{@prizes.won().size} of {@prizes.all.size} prizes"</p>
+    <p class="tally" role="status">"{@prizes.won().size} of {@prizes.all.size} prizes"</p>
   </div>
 }
 
-pub view PauseButton() {
+pub view RoundButtons() {
   live label = if game.is_paused { "Resume" } else { "Pause" }
 
   <button class="icon" aria-label={@label} data-tip={@label} on.click={game.toggle_pause()}>
     <Icon name={if game.is_paused { icons.play } else { icons.pause }}/>
+  </button>
+  <button
+    class="icon"
+    aria-label="Call it a day"
+    data-tip="Call it a day"
+    disabled={game.round.is_over()}
+    on.click={game.give_up()}
+  >
+    <Icon name={icons.camera}/>
   </button>
 }

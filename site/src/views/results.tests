@@ -1,0 +1,88 @@
+import test_tabs { BrowserTab, css, open_tab, wait }
+import /site/src/helpers { is_on, stack_up, start_round, text_of }
+
+with test_tabs
+
+fn call_it_a_day(tab: BrowserTab) {
+  tab.click("Call it a day")
+  tab.click("Take the photo")
+}
+
+test "following the tips wins everything, and the record outlasts a reload" {
+  set_time_limit(2m)
+  tab = start_round()
+  while tab.count(css(".results")) == 0 {
+    if tab.count(css(".advised")) == 1 { tab.click(css(".advised")) }
+    wait(1s)
+  }
+
+  expect text_of(tab, "h1") == "Merdeka! The lot!" and tab.count(css(".results li")) == 6
+  expect text_of(tab, ".total b") == "Rp 1,865,000" and tab.is_visible("New best")
+  time = text_of(tab, ".story").cut(' ').0.text()
+  tab.click("On to the Village Square")
+  expect text_of(tab, "[role=timer]") == "4:00" and not tab.is_checked("Tips")
+  tab.reload()
+  expect text_of(tab, "#lane .best") == "Best: everything, in {time}"
+  expect tab.name_of(css("#lane .stars")) == "3 of 3 stars" and tab.count(css(".best")) == 1
+}
+
+test "the results say who took each prize, and a worse round leaves the record alone" {
+  tab = start_round()
+  stack_up(tab, ["Bambang", "Butet", "Dewi"])
+  tab.click("Grab, Dewi")
+  wait(3s)
+  call_it_a_day(tab)
+  expect tab.texts(css("li b")) == ["Tin of kerupuk", "Sandals"]
+  expect tab.texts(css("li small")) == ["Dewi", "Dewi"]
+  expect tab.texts(css("li span")) == ["Rp 25,000", "Rp 40,000"]
+  expect text_of(tab, ".total b") == "Rp 65,000" and tab.is_visible("New best")
+  expect tab.name_of(css(".stars")) == "1 of 3 stars"
+
+  tab.click("Try again")
+  expect text_of(tab, ".tally") == "0 of 6 prizes" and is_on(tab, "Rest, Bambang")
+  call_it_a_day(tab)
+  expect text_of(tab, "h1") == "Nothing but grease" and not tab.is_visible("New best")
+  tab.click("Choose a pole")
+  expect text_of(tab, "#lane .best") == "Best: Rp 65,000"
+}
+
+test "the clock waits for an answer, and a change of mind goes on with the round" {
+  tab = start_round()
+  tab.click("Call it a day")
+  wait(5s)
+  tab.click("Keep climbing")
+  expect text_of(tab, "[role=timer]") == "3:00"
+  wait(1500ms)
+  expect text_of(tab, "[role=timer]") == "2:59"
+}
+
+test "giving up in a pause doesn't leave the next round paused" {
+  tab = start_round()
+  tab.click("Pause")
+  call_it_a_day(tab)
+  tab.click("Try again")
+  wait(1500ms)
+  expect text_of(tab, "[role=timer]") == "2:59"
+}
+
+test "the round ends by itself when time runs out" {
+  set_time_limit(2m)
+  tab = start_round()
+  tab.set_frame_rate(4)
+  wait(179s)
+  expect tab.count(css(".results")) == 0
+  wait(2s)
+  expect text_of(tab, ".story") == "3:00 of climbing, 0 tumbles, and 0 g of grease off the pole."
+}
+
+test "what the coach wins behind the menu isn't the player's" {
+  set_time_limit(2m)
+  tab = open_tab("/")
+  tab.set_frame_rate(4)
+  wait(30s)
+  expect tab.count(css(".best")) == 0 and tab.stored(:local, "records") is none
+  tab.click(css("#final"))
+  expect text_of(tab, "#final small") == "9 m tall, 5 minutes, Rp 4,500,000"
+  tab.click("Start climbing")
+  expect text_of(tab, "[role=timer]") == "5:00" and text_of(tab, ".tally") == "0 of 7 prizes"
+}
