@@ -50,6 +50,12 @@ pub fn scene(round: Round) -> Text {
   "A tower at a greased pole. From the ground up: {names.join(", ")}"
 }
 
+pub fn photo(round: Round) -> Text {
+  titles = round.prizes.won().map(hung => hung.prize.title.lower_ascii())
+  if titles.is_empty() { return "The team poses with empty hands" }
+  "The team poses with its prizes: {titles.join(", ")}"
+}
+
 // How worried to be about a `demand` on a `limit`.
 pub type Worry = safe | tight | critical
 

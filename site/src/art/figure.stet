@@ -28,9 +28,14 @@ pub fn draw(pen: Pen, friend: Friend, pose: Pose, mood: Mood, grease: Grease) {
   leg(pen, friend, pose.hip, pose.left_foot, -1.0)
   leg(pen, friend, pose.hip, pose.right_foot, 1.0)
   torso(pen, friend, pose, F64(grease.on_shirt(friend)) / F64(shirt_capacity))
-  pen.placed(pose.head(), () => face.draw(pen, friend, mood, pose.gaze))
 
+  // Greasy hands never stay away from a face for long.
   slime = F64(grease.on_hands(friend)) / F64(hands_capacity)
+  pen.placed(pose.head(), () => {
+    face.draw(pen, friend, mood, pose.gaze)
+    pen.faded(slime * 1.2, () => pen.oval(at(-10.5, -7.0), 5.0, 2.4, "#261c16aa", tilt: -0.6))
+  })
+
   arm(pen, friend, pose.neck, pose.left_hand, -1.0, slime)
   arm(pen, friend, pose.neck, pose.right_hand, 1.0, slime)
 }

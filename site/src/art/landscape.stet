@@ -21,9 +21,9 @@ fn sky(pen: Pen, camera: Camera, dusk: F64) {
     blend(0xa9e0f0, 0xf8a27c, glow),
     blend(0x4fb2e6, 0x7d7cbd, glow),
   ]
-  pen.fade(at(-camera.side(), 0.0), camera.side() * 2.0, camera.top(), colors)
+  pen.fade(at(-camera.side(), 0.0), camera.side() * 2.0, max(camera.top(), 620.0), colors)
 
-  sun = at(-250.0 - 40.0 * dusk, 640.0 - 400.0 * dusk)
+  sun = at(-230.0 + 70.0 * dusk, 560.0 - 310.0 * dusk)
   pen.disc(sun, 95.0, "#fff6c822")
   pen.disc(sun, 64.0, "#fff6c844")
   pen.disc(sun, 40.0, blend(0xfffbe0, 0xffe9a8, glow))

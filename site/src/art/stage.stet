@@ -12,6 +12,7 @@ import ./gauges
 import ./landscape
 import ./loot { Loot }
 import ./pen { Pen, Point, at, easing }
+import ./photo
 import ./pole
 import ./poses { mood_of, pose_of }
 import ./village
@@ -22,7 +23,10 @@ pub type Stage {
   poses: List<Pose>,
   effects: Effects,
   cheer: F64 = 0.0,
+  dusk: F64 = 0.0,
   time: F64 = 0.0,
+  // How many seconds ago the team began to pose, if it has.
+  posed_for: F64? = none,
 }
 
 pub fn Stage.new(round: Round) -> Stage {
@@ -38,13 +42,32 @@ pub fn Stage.new(round: Round) -> Stage {
 pub fn Stage.begin(edit self, round: Round) {
   @loot = Loot(round)
   @effects = Effects()
+  @posed_for = none
+}
+
+pub fn Stage.gather_for_photo(edit self) {
+  if @posed_for is none {
+    @posed_for = 0.0
+    @effects = Effects()
+  }
 }
 
 pub fn Stage.advance(edit self, round: Round, seconds: F64) {
   @time += seconds
-  @shot += (whole_pole(round.pole.height) - @shot) * easing(5.0, seconds)
-  @loot.advance(round, seconds)
   @effects.advance(seconds)
+  if @posed_for is some(so_far) {
+    @posed_for = so_far + seconds
+    @move_into_photo(round, seconds)
+  } else {
+    @follow_round(round, seconds)
+  }
+}
+
+fn Stage.follow_round(edit self, round: Round, seconds: F64) {
+  @shot += (whole_pole(round.pole.height) - @shot) * easing(5.0, seconds)
+  @dusk += (F64(round.ticks) / F64(round.pole.seconds * ticks_a_second) - @dusk)
+    * easing(3.0, seconds)
+  @loot.drop_to_grass(round, easing(2.5, seconds))
 
   // The taller the tower, the more excited the crowd stays.
   @cheer += (F64(round.team.tower.stack.size) * 0.08 - @cheer) * easing(0.7, seconds)
@@ -53,6 +76,20 @@ pub fn Stage.advance(edit self, round: Round, seconds: F64) {
     sweat = max(F64(round.team.strain(friend)) - 60.0, 0.0) * 0.3
     @effects.trickle(:sweat, @poses[i].head() + at(0.0, 14.0), sweat, seconds)
   }
+}
+
+fn Stage.move_into_photo(edit self, round: Round, seconds: F64) {
+  share = easing(5.0, seconds)
+  stars = F64(round.prizes.stars())
+  @shot += (photo.shot - @shot) * share
+  @dusk += (0.92 - @dusk) * share
+  @cheer = stars / 3.0
+  @loot.move_toward(round, share, (_, hung) => photo.place_of(round, hung.prize, @time))
+  for i, friend in Friend.all {
+    @poses[i] += (photo.pose_of(round, friend, @time) - @poses[i]) * share
+  }
+
+  @effects.trickle(:confetti, at((@time * 7.0).sin() * 200.0, 330.0), stars * 0.3, seconds)
 }
 
 const yelps = ["Aduh!", "Waaah!", "Licin!", "Awas!", "Aduuh!", "Eh, eh!"]
@@ -80,21 +117,25 @@ pub fn Stage.react(edit self, event: Event) {
 pub fn Stage.draw(self, canvas: HTMLCanvasElement, round: Round, selected: Friend?) {
   camera = Camera(@shot, F64(max(canvas.client_width, 1)), F64(max(canvas.client_height, 1)))
   pen = camera.pen_for(canvas) else return
-  landscape.draw(pen, camera, @time, dusk_of(round))
+  landscape.draw(pen, camera, @time, @dusk)
   village.draw(pen, camera, @time, @cheer)
   loot.draw_hanging(pen, round, @time)
   pole.draw(pen, round.pole.height, round.team.grease)
   @draw_team(pen, round)
-  @loot.draw_won(pen, round, @time)
+  @loot.draw_won(pen, round, @time, prize => if @posed_for is none {
+    1.0
+  } else {
+    photo.scale_of(prize)
+  })
+
   if selected is some(chosen) {
     for i, friend in Friend.all { gauges.draw(pen, camera, round, friend, @poses[i]) }
     gauges.mark_selected(pen, @poses[Int(chosen)], @time)
   }
 
   @effects.draw(pen, 1.0 / camera.scale)
+  if @posed_for is some(seconds) { photo.draw_print(pen, camera, round, seconds) }
 }
-
-fn dusk_of(round: Round) -> F64 { F64(round.ticks) / F64(round.pole.seconds * ticks_a_second) }
 
 // Who is under the pointer, or near enough for a finger.
 pub fn Stage.friend_at(self, event: PointerEvent) -> Friend? {
@@ -123,6 +164,12 @@ fn Stage.draw_team(self, pen: Pen, round: Round) {
   }
 
   for friend in back_to_front(round) {
-    figure.draw(pen, friend, @poses[Int(friend)], mood_of(round.team, friend), round.team.grease)
+    mood = if @posed_for is none {
+      mood_of(round.team, friend)
+    } else {
+      photo.mood_of(round, friend)
+    }
+
+    figure.draw(pen, friend, @poses[Int(friend)], mood, round.team.grease)
   }
 }

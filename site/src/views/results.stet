@@ -3,6 +3,7 @@ import /site/src/game
 import /site/src/rules/poles { Pole }
 import /site/src/wording
 import ./menu { Stars }
+import ./scene
 
 pub view Results() {
   live round = game.round
@@ -34,6 +35,7 @@ pub view Results() {
     <div class="choices">
       <button on.click={game.start(@round.pole)}>"Try again"</button>
       <button on.click={game.show_menu(@round.pole)}>"Choose a pole"</button>
+      <button on.click={await scene.save_photo()}>"Save photo"</button>
     </div>
   </div>
 }

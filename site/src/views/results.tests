@@ -1,4 +1,4 @@
-import test_tabs { BrowserTab, css, open_tab, wait }
+import test_tabs { BrowserTab, becomes_true, css, open_tab, wait }
 import /site/src/helpers { is_on, stack_up, start_round, text_of }
 
 with test_tabs
@@ -44,6 +44,41 @@ test "the results say who took each prize, and a worse round leaves the record a
   expect text_of(tab, "h1") == "Nothing but grease" and not tab.is_visible("New best")
   tab.click("Choose a pole")
   expect text_of(tab, "#lane .best") == "Best: Rp 65,000"
+}
+
+fn color_in_photo(tab: BrowserTab, x: F64, y: F64) -> (Int, Int, Int) {
+  // The photo is 500 cm wide, and starts 125 cm below the ground.
+  box = tab.bounding_box(css("#scene"))
+  scale = box.width / 500.0
+  color = tab.color_at(css("#scene"), (250.0 + x) * scale, box.height - (125.0 + y) * scale)
+  (color.r, color.g, color.b)
+}
+
+// The tin of kerupuk is the only deep blue thing there could be above Agus's raised hand.
+fn is_tin_held_up(tab: BrowserTab) -> Bool {
+  (red, _, blue) = color_in_photo(tab, 147.5, 194.0)
+  red < 70 and blue > 150
+}
+
+test "the photo shows just what was won, and can be saved" {
+  tab = start_round()
+  stack_up(tab, ["Bambang", "Butet", "Agus"])
+  tab.click("Grab, Agus")
+  wait(5s)
+  call_it_a_day(tab)
+  wait(3s)
+  expect tab.name_of(css("#scene"))
+    == "The team poses with its prizes: tin of kerupuk, sandals, kettle"
+  expect is_tin_held_up(tab)
+  tab.click("Save photo")
+  expect becomes_true(5s, () => tab.downloads().size == 1)
+  expect tab.downloads()[0].body[1..4] == "PNG".bytes
+
+  tab.click("Try again")
+  call_it_a_day(tab)
+  wait(3s)
+  expect tab.name_of(css("#scene")) == "The team poses with empty hands"
+  expect not is_tin_held_up(tab)
 }
 
 test "the clock waits for an answer, and a change of mind goes on with the round" {

@@ -4,6 +4,12 @@ import /site/src/art/stage { Stage }
 import /site/src/game
 import /site/src/wording
 
+pub fn save_photo() {
+  canvas = document.element("canvas#scene")
+  picture = await canvas.blob("image/png") else return
+  Files.download(File([picture], "up-the-greased-pole.png", type: "image/png"))
+}
+
 pub view Scene() {
   var stage = Stage(game.round)
 
@@ -20,6 +26,7 @@ pub view Scene() {
 
     for event in game.history[@events_shown..] { @stage.react(event) }
     @events_shown = game.history.size
+    if game.screen is :photo { @stage.gather_for_photo() }
   }
 
   fn animate(canvas: HTMLCanvasElement) {
@@ -42,7 +49,9 @@ pub view Scene() {
     <canvas
       id="scene"
       role="img"
-      aria-label={wording.scene(game.round)}
+      aria-label={
+        if game.screen is :photo { wording.photo(game.round) } else { wording.scene(game.round) }
+      }
       on.mount={await animate(element)}
     ></canvas>
   </div>
