@@ -2,6 +2,8 @@ import widgets/dialog
 import widgets/toasts
 import widgets/tooltips
 import ./game
+import ./keys
+import ./views/help { Help, HelpButton }
 import ./views/menu { Menu }
 import ./views/notes { Coach, GreaseLedger, LoadSum }
 import ./views/results { Results }
@@ -10,12 +12,13 @@ import ./views/scene { Scene }
 import ./views/scoreboard { RoundButtons, Scoreboard }
 
 view Page() {
-  <main class="game light">
+  <main class="game light" on.keydown={keys.press(event)}>
     <div class="stage">
       <Scene/>
       if game.screen is :playing { <Scoreboard/> }
       <div class="tools">
         if game.screen is :playing { <RoundButtons/> }
+        if game.screen is not :photo { <HelpButton/> }
       </div>
       if game.is_paused { <p class="paused">"Paused. You can still give orders."</p> }
     </div>
@@ -31,6 +34,7 @@ view Page() {
         :photo => <Results/>
       }
     </div>
+    if game.is_reading_help { <Help/> }
     <dialog.ConfirmDialog/>
     <toasts.ToastList/>
     <tooltips.Tooltips delay={700ms}/>

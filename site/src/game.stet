@@ -30,6 +30,7 @@ pub var round_number = 0
 pub var history: List<Event> = []
 
 pub var is_paused = false
+pub var is_reading_help = false
 pub var selected = Friend.bambang
 pub var shows_tips = true
 pub var is_record = false
@@ -37,7 +38,7 @@ pub var is_record = false
 live saved_records = storage.slot("records", Records {})
 pub live best_scores = @saved_records.value
 
-pub live is_running = not @is_paused and not give_up.running
+pub live is_running = not @is_paused and not @is_reading_help and not give_up.running
 
 pub live advice: coach.Advice? = if @shows_tips and not @round.is_over() {
   coach.advise(@round)
@@ -62,6 +63,7 @@ pub fn start(pole: Pole) {
 }
 
 pub fn set_tips(is_on: Bool) { @shows_tips = is_on }
+pub fn show_help(is_open: Bool) { @is_reading_help = is_open }
 pub fn toggle_pause() { @is_paused = not @is_paused }
 pub fn select(friend: Friend) { @selected = friend }
 

@@ -4,6 +4,7 @@ import /site/src/art/camera { Camera, Shot }
 import /site/src/art/face { Mood }
 import /site/src/art/poses
 import /site/src/game
+import /site/src/keys
 import /site/src/rules/climber { fresh }
 import /site/src/rules/commands { Command, call_for }
 import /site/src/rules/friends { Friend }
@@ -109,6 +110,7 @@ view OrderButton(friend: Friend, command: Command) {
     class.advised={@call is not none and game.advice?.call == @call}
     class.reckless={@is_reckless}
     data-tip={if @is_reckless { "Someone will slip if you do this now." } else { command.about }}
+    data-tip-keys={keys.key_of(command).upper_ascii()}
     on.click={game.command(friend, command)}
   >
     {command.title}
