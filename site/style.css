@@ -75,3 +75,19 @@
 }
 
 button.big { min-height: 3.2rem; border-radius: 14px; font-size: 1.15rem; font-weight: 800 }
+
+@media (max-width: 52rem), (max-height: 34rem) {
+  .game { grid-template-columns: minmax(0, 1fr) 23rem }
+  .tools { top: 0.5rem; right: 0.5rem; flex-direction: column }
+  .toasts { --toasts-inset: 5.2rem auto auto 0.5rem; font-size: 0.72rem }
+  .paused { font-size: 0.8rem }
+}
+
+@media (max-width: 52rem) and (orientation: portrait) {
+  .game { grid-template: minmax(42dvh, 1fr) minmax(0, auto) / minmax(0, 1fr) }
+
+  .panel {
+    padding: 0.9rem 0.6rem 0.6rem;
+    background: repeating-linear-gradient(90deg, var(--red) 0 22px, var(--paper) 0 44px) top / 100% 6px no-repeat local;
+  }
+}

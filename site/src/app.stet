@@ -36,7 +36,7 @@ view Page() {
     </div>
     if game.is_reading_help { <Help/> }
     <dialog.ConfirmDialog/>
-    <toasts.ToastList/>
+    if game.screen is :playing and not game.is_reading_help { <toasts.ToastList/> }
     <tooltips.Tooltips delay={700ms}/>
   </main>
 }

@@ -103,3 +103,14 @@ test "Grab is only offered within reach, and the winnings add up what it brings 
   expect text_of(tab, ".winnings") == "Rp 65,000" and text_of(tab, ".tally") == "2 of 6 prizes"
   expect tab.is_disabled("Grab, Dewi")
 }
+
+test "a phone shows the selected friend's orders, with nothing to scroll" {
+  tab = start_round()
+  tab.resize(390, 740)
+  expect tab.is_visible("Climb, Bambang") and not tab.is_visible("Climb, Dewi")
+  tab.click("Select Dewi")
+  tab.click("Climb, Dewi")
+  expect not tab.is_visible("Climb, Bambang") and not tab.overflows_horizontally(css("html"))
+  ledger = tab.bounding_box(css(".ledger"))
+  expect ledger.y + ledger.height <= 740.0 and tab.bounding_box(css("#scene")).height > 400.0
+}

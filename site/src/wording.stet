@@ -30,7 +30,7 @@ pub fn activity(round: Round, friend: Friend) -> Text {
 pub fn load_sum(team: Team, friend: Friend) -> Text {
   (above, carried) = (team.weight_above(friend), team.friction_above(friend))
   if above == 0 { return "Nobody is weighing on {friend.title}." }
-  "{friend.title} bears {team.load(friend)} kg: {above} above, less {carried} that the pole carries."
+  "{friend.title}'s load: {above} above − {carried} on the pole = {team.load(friend)} kg"
 }
 
 // Why someone is about to slip, or none if they aren't.

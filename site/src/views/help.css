@@ -1,4 +1,4 @@
-.help { width: min(38rem, 94vw); max-width: none; background: var(--paper); color: var(--ink) }
+.help { width: min(48rem, 94vw); max-width: none; background: var(--paper); color: var(--ink) }
 h2 { margin: 0; outline: none }
 p { margin: 0.6rem 0; line-height: 1.4 }
 
@@ -14,4 +14,4 @@ dl {
 
 dt { display: flex; gap: 0.5rem; align-items: baseline; margin: 0; color: inherit; font-weight: 700 }
 dd { margin: 0; line-height: 1.35 }
-button { width: 100% }
+.primary { width: 100% }

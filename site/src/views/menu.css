@@ -34,3 +34,10 @@ h1 { margin: 0; font-size: clamp(1.7rem, 6vmin, 2.9rem); font-weight: 900; line-
 
 .stars { color: var(--edge); font-size: 1.3em; line-height: 1.2 }
 .earned { color: #eea300 }
+
+@media (max-width: 52rem), (max-height: 34rem) {
+  .menu { gap: 0.55rem; padding: 0 0.3rem }
+  p { font-size: 0.85rem; line-height: 1.3 }
+  .poles { gap: 0.3rem }
+  .pole { padding: 0.15rem 0.7rem }
+}

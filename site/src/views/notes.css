@@ -17,19 +17,26 @@ p { margin: 0 }
 .coach p { flex: 1 }
 .coach label { display: flex; gap: 0.35rem; align-items: center; color: inherit; font-size: 0.75rem }
 
-.sum { color: var(--faint-ink); font-size: 0.74rem; font-variant-numeric: tabular-nums }
+/* These never wrap, or the buttons would move under a finger. */
+.sum, .ledger {
+  color: var(--faint-ink);
+  font-size: 0.72rem;
+  font-variant-numeric: tabular-nums;
+  white-space: nowrap;
+}
+
+.ledger { display: grid; grid-template-columns: auto 1fr; gap: 0 0.5rem; align-items: center }
+h3 { margin: 0; font-size: inherit }
 
 .bar { display: flex; height: 8px; overflow: hidden; border-radius: 4px }
 
 ul {
   display: flex;
-  flex-wrap: wrap;
+  grid-column: span 2;
   justify-content: space-between;
-  margin: 0.2rem 0 0;
+  margin: 0;
   padding: 0;
-  color: var(--faint-ink);
-  font-size: 0.7rem;
-  font-variant-numeric: tabular-nums;
+  font-size: 0.68rem;
   list-style: none;
 }
 

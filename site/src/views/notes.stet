@@ -31,18 +31,19 @@ pub view LoadSum() {
 pub view GreaseLedger() {
   live grams = game.round.team.grease.in_grams()
   live rows = [
-    ("pole", @grams.pole),
-    ("shirts", @grams.shirts),
-    ("hands", @grams.hands),
-    ("ground", @grams.ground),
+    ("Pole", @grams.pole),
+    ("Shirts", @grams.shirts),
+    ("Hands", @grams.hands),
+    ("Ground", @grams.ground),
   ]
 
   <section class="ledger" aria-label="Where the grease is">
+    <h3>"Grease"</h3>
     <div class="bar">
       for i, (_, amount) in @rows key i { <i style.flex-grow={amount}></i> }
     </div>
     <ul>
-      for i, (place, amount) in @rows key i { <li>"{amount.with_commas()} g on {place}"</li> }
+      for i, (place, amount) in @rows key i { <li>"{place} {amount.with_commas()} g"</li> }
     </ul>
   </section>
 }

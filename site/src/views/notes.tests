@@ -5,7 +5,7 @@ with test_tabs
 
 fn grams(tab: BrowserTab) -> List<Int> {
   tab.texts(css(".ledger li"))
-    .map(row => row.cut(' ').0.replace(",", "").to_int() else panic("no grams"))
+    .map(row => row.words().list()[1].replace(",", "").to_int() else panic("no grams"))
 }
 
 test "the ledger follows the grease from the pole to the ground, and always adds up" {
@@ -36,7 +36,7 @@ test "the selected friend's load is spelled out" {
 
   // Dewi's grip up there is 26 kg after the climb, and bracing passes half of it to the pole.
   expect tab.texts(css("#dewi .force"))[1] == "Grip 8/26"
-  expect text_of(tab, ".sum") == "Bambang bears 107 kg: 120 above, less 13 that the pole carries."
+  expect text_of(tab, ".sum") == "Bambang's load: 120 above − 13 on the pole = 107 kg"
 }
 
 test "a collapse is explained once, by whoever started it" {
@@ -47,6 +47,11 @@ test "a collapse is explained once, by whoever started it" {
   wait(2s)
   expect tab.count(css(".toast")) == 1
   expect tab.has_text(css(".toast"), "Dewi's legs gave way under 154 kg. They could bear 107.")
+
+  // It doesn't stay to spoil the photo.
+  tab.click("Call it a day")
+  tab.click("Take the photo")
+  expect not tab.is_visible(css(".toast"))
 }
 
 test "the tip lights up the button that it names, until tips are switched off" {

@@ -120,3 +120,18 @@ small {
 @keyframes beckon {
   to { box-shadow: 0 0 0 4px #ffc53188 }
 }
+
+/* A small screen has a row of faces, and only the selected friend's card. */
+@media (max-width: 52rem), (max-height: 34rem) {
+  .roster { flex: none; grid-template-columns: repeat(6, minmax(0, 1fr)); gap: 0.45rem 0 }
+  .friend { display: contents }
+  .friend > :not(.portrait) { grid-column: 1 / -1 }
+  .friend:not(.selected) > :not(.portrait) { display: none }
+
+  .portrait { grid-row: 1; justify-self: center; width: 2.9rem; height: 2.9rem; margin: 3px 0 }
+  .selected .portrait { box-shadow: 0 0 0 2px var(--cream), 0 0 0 5px var(--ink) }
+  .friend:not(.selected):has(.critical) .portrait { box-shadow: 0 0 0 5px #a3161b }
+  .friend:not(.selected):has(.advised) .portrait { box-shadow: 0 0 0 4px var(--gold), 0 0 0 6px var(--ink) }
+  .orders button { min-height: 2.8rem; background: var(--paper) }
+  .meter > i { background: var(--edge) }
+}
