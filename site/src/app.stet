@@ -9,7 +9,7 @@ import ./views/notes { Coach, GreaseLedger, LoadSum }
 import ./views/results { Results }
 import ./views/roster { Roster }
 import ./views/scene { Scene }
-import ./views/scoreboard { RoundButtons, Scoreboard }
+import ./views/scoreboard { MuteButton, RoundButtons, Scoreboard }
 
 view Page() {
   <main class="game light" on.keydown={keys.press(event)}>
@@ -18,7 +18,10 @@ view Page() {
       if game.screen is :playing { <Scoreboard/> }
       <div class="tools">
         if game.screen is :playing { <RoundButtons/> }
-        if game.screen is not :photo { <HelpButton/> }
+        if game.screen is not :photo {
+          <MuteButton/>
+          <HelpButton/>
+        }
       </div>
       if game.is_paused { <p class="paused">"Paused. You can still give orders."</p> }
     </div>

@@ -114,3 +114,11 @@ test "a phone shows the selected friend's orders, with nothing to scroll" {
   ledger = tab.bounding_box(css(".ledger"))
   expect ledger.y + ledger.height <= 740.0 and tab.bounding_box(css("#scene")).height > 400.0
 }
+
+test "muting is remembered" {
+  tab = start_round()
+  expect not is_on(tab, "Mute")
+  tab.click("Mute")
+  tab.reload()
+  expect is_on(tab, "Mute")
+}

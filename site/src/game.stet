@@ -10,6 +10,7 @@ import ./rules/friends { Friend }
 import ./rules/poles { Pole }
 import ./rules/records { Records, score_of }
 import ./rules/round { Round }
+import ./sound
 import ./wording
 
 const tick_ms = 1000.0 / F64(ticks_a_second)
@@ -60,6 +61,7 @@ pub fn start(pole: Pole) {
   show(:playing, Round(pole))
   @selected = :bambang
   @shows_tips = pole is :lane
+  sound.gong()
 }
 
 pub fn set_tips(is_on: Bool) { @shows_tips = is_on }
@@ -71,6 +73,7 @@ pub fn command(friend: Friend, wanted: Command) {
   @selected = friend
   (who, order) = call_for(@round, friend, wanted) else return
   @round.give(who, order)
+  sound.order_given()
 }
 
 pub action give_up() {
@@ -107,8 +110,12 @@ fn tick() {
   if @screen is :menu and @round.ticks % 10 == 0 { coach.follow(edit @round) }
   before = copy @round
   @round.tick()
-  @history.append(events.between(before, @round))
-  if @screen is :playing { explain_fall(before) }
+  news = events.between(before, @round)
+  @history.extend(news)
+  if @screen is :playing {
+    for event in news { sound.announce(event) }
+    explain_fall(before)
+  }
 }
 
 // One slip brings others down after it, and it's the first that the player needs to understand.
@@ -127,6 +134,7 @@ task finish_round {
   // The last prize gets its moment before the camera moves.
   if @round.prizes.are_all_won() { await sleep(2s) }
   @is_paused = false
+  sound.gong()
   @screen = :photo
 }
 

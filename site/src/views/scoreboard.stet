@@ -1,6 +1,7 @@
 // The time, the winnings and the round's buttons, which lie over the scene.
 import icons { Icon }
 import /site/src/game
+import /site/src/sound
 import /site/src/wording
 
 pub view Scoreboard() {
@@ -30,5 +31,17 @@ pub view RoundButtons() {
     on.click={game.give_up()}
   >
     <Icon name={icons.camera}/>
+  </button>
+}
+
+pub view MuteButton() {
+  <button
+    class="icon"
+    aria-label="Mute"
+    aria-pressed={sound.is_muted}
+    data-tip="Mute"
+    on.click={sound.toggle_mute()}
+  >
+    <Icon name={if sound.is_muted { icons.volume_x } else { icons.volume_2 }}/>
   </button>
 }
