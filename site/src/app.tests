@@ -122,3 +122,11 @@ test "muting is remembered" {
   tab.reload()
   expect is_on(tab, "Mute")
 }
+
+test "nothing that's pressed at random breaks the page" {
+  set_time_limit(3m)
+  tab = start_round()
+  tab.resize(860, 560)
+  stack_up(tab, ["Bambang", "Butet"])
+  tab.run_random_steps(40)
+}

@@ -131,8 +131,8 @@ task finish_round {
   (pole, score) = (@round.pole, score_of(@round))
   @is_record = @saved_records.change(it => it.enter(pole, score))
 
-  // The last prize gets its moment before the camera moves.
-  if @round.prizes.are_all_won() { await sleep(2s) }
+  // The last prize gets its moment, and a late click on an order doesn't land on "Try again".
+  if not @round.is_called_off { await sleep(2s) }
   @is_paused = false
   sound.gong()
   @screen = :photo

@@ -66,7 +66,7 @@ table arms_change(footing: Footing, order: Order) -> Int {
   :stack   | :rest          => 200
   :stack   | :wipe or :grab => -60
   :stack   | _              => -40
-  :back    | :rest          => 0
+  :back    | :rest          => 60
   :back    | _              => -60
   :hanging | _              => -140
   :off     | _              => 0

@@ -91,7 +91,7 @@ fn grab_prize(round: Round) -> Advice? {
 fn watch(team: Team) -> Advice? {
   for friend in Friend.all {
     if team.footing(friend) is :off {
-      return Advice { words: "Wait for {friend.title} to get up." }
+      return Advice { words: "Wait for {friend.title} to get clear." }
     }
 
     match team.climber(friend).order {

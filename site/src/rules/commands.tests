@@ -33,3 +33,12 @@ test "a swap is reckless if the newcomer couldn't bear the load" {
   expect round.is_reckless(:ujang, :swap(:bambang))
     and not round.is_reckless(:butet, :swap(:bambang))
 }
+
+test "a swap is judged by what the newcomer can bear once they're bracing" {
+  // Dewi bears 110 kg when she braces, and 96 kg as she stands resting.
+  var round = Round(:lane)
+  build(edit round, [:bambang, :wayan, :ujang])
+  round.give(:wayan, :rest)
+  round.give(:ujang, :rest)
+  expect round.team.load(:bambang) == 104 and not round.is_reckless(:dewi, :swap(:bambang))
+}

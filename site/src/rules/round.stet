@@ -1,5 +1,5 @@
 // One round of the game. Only an order, a tick or calling it a day can change it.
-import ./climber { Order, ticks_a_second }
+import ./climber { Climber, Order, ticks_a_second }
 import ./friends { Friend }
 import ./motion
 import ./poles { Pole }
@@ -13,7 +13,7 @@ pub type Round {
   pub readonly prizes: Prizes,
   pub readonly ticks: Int = 0,
   pub readonly falls: Int = 0,
-  is_called_off: Bool = false,
+  pub readonly is_called_off: Bool = false,
 }
 
 pub fn Round.new(pole: Pole) -> Round {
@@ -97,7 +97,10 @@ pub fn Round.give(edit self, friend: Friend, order: Order) {
 
 // Whether an order would make someone slip as soon as it was followed.
 pub fn Round.is_reckless(self, friend: Friend, order: Order) -> Bool {
-  if order is :swap(tired) { return @team.load(tired) > @team.strength(friend) }
+  if order is :swap(tired) {
+    braced = Climber { ..@team.climber(friend), order: :brace }
+    return @team.load(tired) > braced.strength(friend)
+  }
 
   var after = copy self
   after.give(friend, order)

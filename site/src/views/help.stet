@@ -42,7 +42,7 @@ pub view Help() {
     </dl>
     <p>
       "Grease that's wiped onto a shirt seeps onto the hands, so send wipers down to clean up. "
-      "A fall wipes the pole too. A striped button would make someone slip."
+      "A fall wipes the pole too. A striped button is likely to make someone slip."
     </p>
     <p>"Keys 1 to 6 pick a friend. P pauses, and you can still give orders."</p>
     <button class="primary" on.click={game.show_help(false)}>"Got it"</button>

@@ -11,6 +11,7 @@ fn call_it_a_day(tab: BrowserTab) {
 test "following the tips wins everything, and the record outlasts a reload" {
   set_time_limit(2m)
   tab = start_round()
+  tab.resize(860, 560)
   while tab.count(css(".results")) == 0 {
     if tab.count(css(".advised")) == 1 { tab.click(css(".advised")) }
     wait(1s)
@@ -61,6 +62,7 @@ fn is_tin_held_up(tab: BrowserTab) -> Bool {
 }
 
 test "the photo shows just what was won, and can be saved" {
+  set_time_limit(2m)
   tab = start_round()
   stack_up(tab, ["Bambang", "Butet", "Agus"])
   tab.click("Grab, Agus")
@@ -103,9 +105,14 @@ test "giving up in a pause doesn't leave the next round paused" {
 test "the round ends by itself when time runs out" {
   set_time_limit(2m)
   tab = start_round()
+  tab.resize(320, 480)
   tab.set_frame_rate(4)
   wait(179s)
-  expect tab.count(css(".results")) == 0
+  expect tab.is_enabled("Climb, Bambang")
+
+  // There's a moment in which a late click does nothing.
+  wait(2s)
+  expect tab.is_disabled("Climb, Bambang") and tab.count(css(".results")) == 0
   wait(2s)
   expect text_of(tab, ".story") == "3:00 of climbing, 0 tumbles, and 0 g of grease off the pole."
 }
@@ -113,6 +120,7 @@ test "the round ends by itself when time runs out" {
 test "what the coach wins behind the menu isn't the player's" {
   set_time_limit(2m)
   tab = open_tab("/")
+  tab.resize(320, 640)
   tab.set_frame_rate(4)
   wait(30s)
   expect tab.count(css(".best")) == 0 and tab.stored(:local, "records") is none

@@ -109,7 +109,9 @@ view OrderButton(friend: Friend, command: Command) {
     disabled={@call is none}
     class.advised={@call is not none and game.advice?.call == @call}
     class.reckless={@is_reckless}
-    data-tip={if @is_reckless { "Someone will slip if you do this now." } else { command.about }}
+    data-tip={
+      if @is_reckless { "Someone is likely to slip if you do this now." } else { command.about }
+    }
     data-tip-keys={keys.key_of(command).upper_ascii()}
     on.click={game.command(friend, command)}
   >
