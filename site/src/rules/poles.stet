@@ -38,7 +38,7 @@ pub fn Pole.prizes(self) -> Prizes {
       @hang(:sandals, 64, 245),
       @hang(:noodles, -78, 215),
       @hang(:fan, 66, 175),
-      @hang(:cooker, -78, 140),
+      @hang(:cooker, -74, 128),
       @hang(:tv, -86, 62),
       @hang(:bicycle, 102, 76),
       @hang(:flag, 0, -40),
