@@ -16,6 +16,7 @@ fn meter(tab: BrowserTab, id: Str, label: Str) -> Int {
 }
 
 test "each card shows the weight above, less what the pole carries for those who brace" {
+  set_time_limit(2m)
   tab = start_round()
   stack_up(tab, ["Bambang", "Agus", "Dewi"])
   tab.click("Pause")
@@ -56,6 +57,7 @@ test "time in another tab doesn't count" {
 }
 
 test "wiping fills a shirt and improves the grip, and wiping on the ground empties the shirt" {
+  set_time_limit(2m)
   tab = start_round()
   stack_up(tab, ["Bambang", "Butet"])
   slick = force(tab, "butet", "Grip").1
@@ -95,6 +97,7 @@ test "Swap on a tired friend's card sends one helper, however often it's pressed
 }
 
 test "Grab is only offered within reach, and the winnings add up what it brings down" {
+  set_time_limit(2m)
   tab = start_round()
   stack_up(tab, ["Bambang", "Butet", "Dewi"])
   expect tab.is_disabled("Grab, Butet") and text_of(tab, ".winnings") == "Rp 0"

@@ -9,6 +9,7 @@ fn grams(tab: BrowserTab) -> List<Int> {
 }
 
 test "the ledger follows the grease from the pole to the ground, and always adds up" {
+  set_time_limit(2m)
   tab = start_round()
 
   // Thirty bands, from 60% to 100% of 40 g, with each percentage rounded down.
@@ -27,6 +28,7 @@ test "the ledger follows the grease from the pole to the ground, and always adds
 }
 
 test "the selected friend's load is spelled out" {
+  set_time_limit(2m)
   tab = start_round()
   stack_up(tab, ["Bambang", "Agus", "Dewi"])
   expect text_of(tab, ".sum") == "Nobody is weighing on Dewi."

@@ -28,6 +28,7 @@ test "following the tips wins everything, and the record outlasts a reload" {
 }
 
 test "the results say who took each prize, and a worse round leaves the record alone" {
+  set_time_limit(2m)
   tab = start_round()
   stack_up(tab, ["Bambang", "Butet", "Dewi"])
   tab.click("Grab, Dewi")

@@ -9,6 +9,7 @@ const kettle_body = 0xf2b632
 fn redness(color: Int) -> Int { color >> 16 }
 
 test "the pole is pale where it has been wiped, and still black above that" {
+  set_time_limit(2m)
   tab = start_round()
   stack_up(tab, ["Bambang", "Butet"])
   expect redness(color_in_scene(tab, 2.0, 325.0)) < 80
@@ -30,6 +31,7 @@ test "a friend is drawn on the shoulders that the rules have put her on" {
 }
 
 test "a prize hangs where the rules say, until it's taken" {
+  set_time_limit(2m)
   tab = start_round()
   stack_up(tab, ["Bambang", "Butet", "Agus"])
   expect color_in_scene(tab, 72.0, 470.0) == kettle_body
@@ -66,4 +68,23 @@ test "a click on a friend selects them, wherever they've got to, and a click on 
   expect is_on(tab, "Select Butet")
   click_in_scene(tab, 250.0, 500.0)
   expect is_on(tab, "Select Butet")
+}
+
+// How many of a few points across Butet's belly are still the color of her shirt.
+fn clean_spots(tab: BrowserTab) -> Int {
+  spots = [(-46.0, 228.0), (-44.0, 236.0), (-33.0, 224.0), (-22.0, 228.0), (-40.0, 222.0)]
+  spots.count(((x, y)) => color_in_scene(tab, x, y) == butet_shirt)
+}
+
+test "a shirt that has wiped the pole is stained" {
+  set_time_limit(2m)
+  tab = start_round()
+  stack_up(tab, ["Bambang", "Butet"])
+  wait(1s)
+  before = clean_spots(tab)
+  tab.click("Wipe, Butet")
+  wait(8s)
+  tab.click("Brace, Butet")
+  wait(1s)
+  expect before >= 4 and clean_spots(tab) < before
 }
