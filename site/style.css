@@ -74,6 +74,9 @@
   font-size: 0.85rem;
 }
 
+/* A tooltip mustn't swallow a hurried click on the next card. */
+.floating-panel { pointer-events: none }
+
 button.big { min-height: 3.2rem; border-radius: 14px; font-size: 1.15rem; font-weight: 800 }
 
 @media (max-width: 52rem), (max-height: 34rem) {
