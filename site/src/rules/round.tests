@@ -47,6 +47,51 @@ test "legs that are left under a load give way in the end" {
   expect round.team.is_falling(:dewi) and round.ticks > 30 * ticks_a_second
 }
 
+test "a fall costs stamina once, on landing, and none of it comes back until they're up" {
+  var round = Round(:final)
+  build(edit round, [:bambang, :ujang])
+  round.give(:ujang, :climb)
+  while not round.team.is_falling(:ujang) { round.tick() }
+  before = copy round.team.climber(:ujang)
+  while round.team.is_falling(:ujang) { round.tick() }
+  landed_at = round.ticks
+  while round.team.tower.place(:ujang) is :sprawled {
+    expect round.team.climber(:ujang).legs == before.legs - 15_000
+    expect round.team.climber(:ujang).arms == before.arms - 15_000
+    round.tick()
+  }
+
+  expect round.ticks - landed_at == 50 and round.team.footing(:ujang) == :ground
+}
+
+test "someone who hangs about on the tower's back tires until they slip" {
+  var round = Round(:final)
+  build(edit round, [:bambang])
+  round.give(:butet, :climb)
+  run(edit round, 2)
+  round.give(:butet, :brace)
+  while round.team.footing(:butet) is :back and not round.is_over() { round.tick() }
+  expect round.team.is_falling(:butet) and round.falls == 1
+}
+
+test "a second tires each friend by their own footing, order and load" {
+  var round = Round(:lane)
+  build(edit round, [:wayan, :dewi, :ujang])
+  round.give(:ujang, :rest)
+
+  // Dewi has to be tired before a rest can show.
+  run(edit round, 5)
+  round.give(:dewi, :rest)
+  before = copy round.team
+  run(edit round, 1)
+
+  // Wayan has 96 kg on legs for 145, and Dewi has 44 kg on legs for 110.
+  for (friend, legs, arms) in [(Friend.wayan, 25 - 66, -40), (Friend.dewi, 60 - 40, 200)] {
+    expect round.team.climber(friend).legs - before.climber(friend).legs == 20 * legs
+    expect round.team.climber(friend).arms - before.climber(friend).arms == 20 * arms
+  }
+}
+
 test "a swap changes the base without bringing the tower down" {
   var round = Round(:lane)
   build(edit round, [:bambang, :agus, :dewi])

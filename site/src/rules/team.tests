@@ -72,3 +72,47 @@ test "greasy hands, tired arms and a free hand each weaken a grip" {
   team.climber(:wayan).begin(:wipe)
   expect team.grip(:wayan) == 24
 }
+
+test "grip comes from the grease at the shoulders and in the band above, and from no other" {
+  // Ujang's shoulders are at 120 cm, in the seventh band. One full band of the two leaves 60%.
+  for (band, grip) in [(5, 92), (6, 55), (7, 55), (8, 92)] {
+    var team = stacked_team([:ujang], 0)
+    team.grease = Grease(List.filled_by(40, at => if at == band { full_coat } else { 0 }))
+    expect team.grip(:ujang) == grip
+  }
+
+  expect stacked_team([:ujang], 2 * full_coat).grip(:ujang) == 18
+}
+
+test "resting in the stack loosens a grip enough to lose it" {
+  var team = stacked_team([:bambang, :agus, :ujang], full_coat)
+  team.grease = Grease(List.filled(40, 38_000))
+  expect (team.grip_needed(:agus), team.grip(:agus)) == (16, 20) and team.slip(:agus) is none
+  team.climber(:agus).begin(:rest)
+  expect team.grip(:agus) == 14 and team.slip(:agus) == :grip
+}
+
+test "balance takes a sixth of one's weight and load, except with one's feet on the ground" {
+  var team = stacked_team([:bambang, :agus, :dewi], full_coat)
+  team.tower.move(:butet, :clinging(0))
+  team.tower.move(:wayan, :descending(200))
+  team.tower.move(:ujang, :falling(200))
+  expect Friend.all.map(friend => team.grip_needed(friend)) == [0, 0, (68 + 43) / 6, 0, 52 / 6, 0]
+}
+
+test "someone on the tower's back needs grip too, and slips without it" {
+  var team = stacked_team([:bambang, :agus], full_coat)
+  team.tower.move(:butet, :clinging(each(1, 288)))
+  team.climber(:butet).begin(:climb)
+  expect team.footing(:butet) == :back and team.grip_needed(:butet) == 76 / 6
+  team.climber(:butet).arms = 55_000
+  expect team.grip(:butet) == 12 and team.slip(:butet) is none
+  team.climber(:butet).arms = 50_000
+  expect team.grip(:butet) == 11 and team.slip(:butet) == :grip
+}
+
+test "strain is the greater of the shares of strength and of grip that are in use" {
+  team = stacked_team([:bambang, :agus, :dewi], full_coat)
+  expect team.strain(:bambang) == 100 * 103 / 260 and team.strain(:dewi) == 100 * 8 / 18
+  expect team.strain(:ujang) == 0
+}
