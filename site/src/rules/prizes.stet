@@ -1,5 +1,6 @@
 // The prizes on the pole, who can reach them, and who has taken them.
 import ./friends { Friend }
+import ./tower { Height, ShoulderHeight, max_height }
 
 // A prize fills a circle of its `radius`, and touching any part of it is enough. The heavier ones
 // are tied on more tightly, and take more `seconds` to undo.
@@ -15,11 +16,13 @@ pub table Prize | title: Str       | rupiah: Int | radius: Int | seconds: Int {
   flag          | "Flag"           | 1_000_000   | 25          | 2
 }
 
+pub type Offset = Int where -max_height <= it <= max_height
+
 // The middle of the prize is `out` to the right of the pole, and `height` above the ground.
-pub data Hung { prize: Prize, out: Int, height: Int, taker: Friend? = none }
+pub data Hung { prize: Prize, out: Offset, height: Height, taker: Friend? = none }
 
 // Whether a friend whose shoulders are against the pole, at that height, can touch the prize.
-pub fn Hung.is_in_reach(self, friend: Friend, shoulders: Int) -> Bool {
+pub fn Hung.is_in_reach(self, friend: Friend, shoulders: ShoulderHeight) -> Bool {
   claim if result {
     (@height - shoulders).abs() <= friend.arm + @prize.radius
       and @out.abs() <= friend.arm + @prize.radius
@@ -30,7 +33,7 @@ pub fn Hung.is_in_reach(self, friend: Friend, shoulders: Int) -> Bool {
   @out * @out + rise * rise <= reach * reach
 }
 
-pub fn Hung.is_on_offer(self, friend: Friend, shoulders: Int) -> Bool {
+pub fn Hung.is_on_offer(self, friend: Friend, shoulders: ShoulderHeight) -> Bool {
   @taker is none and @is_in_reach(friend, shoulders)
 }
 
@@ -39,7 +42,7 @@ pub type Prizes { pub readonly all: List<Hung> }
 pub fn Prizes.new(take all: List<Hung>) -> Prizes { Prizes { all } }
 
 // The position of the most valuable prize that's still there and can be reached.
-pub fn Prizes.best_for(self, friend: Friend, shoulders: Int) -> Int? {
+pub fn Prizes.best_for(self, friend: Friend, shoulders: ShoulderHeight) -> Int? {
   claim (result is none) == @all.all(hung => not hung.is_on_offer(friend, shoulders))
   claim if result is some(at) {
     0 <= at < @all.size and @all[at].is_on_offer(friend, shoulders)
@@ -56,7 +59,7 @@ pub fn Prizes.best_for(self, friend: Friend, shoulders: Int) -> Int? {
 }
 
 // This is the only way to take a prize, and every caller has to prove that it may.
-pub fn Prizes.award(edit self, at: Int, friend: Friend, shoulders: Int) {
+pub fn Prizes.award(edit self, at: Int, friend: Friend, shoulders: ShoulderHeight) {
   proved require 0 <= at < @all.size and @all[at].is_on_offer(friend, shoulders)
 
   @all[at].taker = friend

@@ -29,6 +29,8 @@ pub fn Round.is_over(self) -> Bool {
 pub fn Round.call_it_a_day(edit self) { @is_called_off = true }
 
 pub fn Round.can_order(self, friend: Friend, order: Order) -> Bool {
+  claim never panics
+
   if @is_over() { return false }
 
   tower = @team.tower

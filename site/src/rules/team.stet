@@ -27,6 +27,7 @@ pub fn Team.is_falling(self, friend: Friend) -> Bool { @tower.place(friend) is :
 // hands.
 pub fn Team.grip(self, friend: Friend) -> Int {
   claim 0 <= result <= friend.hug
+  claim never panics
 
   shoulders = @tower.shoulders(friend)
   coat = (@grease.on_pole(shoulders) + @grease.on_pole(shoulders + 20)) / 2
@@ -39,6 +40,7 @@ pub fn Team.grip(self, friend: Friend) -> Int {
 // How much of their own weight someone on the tower passes to the pole. Only bracing does that.
 pub fn Team.friction(self, friend: Friend) -> Int {
   claim 0 <= result <= min(friend.weight, @grip(friend))
+  claim never panics
 
   if @climber(friend).order is :brace { min(@grip(friend) / 2, friend.weight) } else { 0 }
 }
@@ -62,6 +64,15 @@ spec fn is_above(tower: Tower, upper: Friend, lower: Friend) -> Bool {
   }
 }
 
+// What one friend adds to another's load.
+spec fn pressure(team: Team, upper: Friend, lower: Friend) -> Int {
+  opaque
+
+  claim result >= 0
+
+  if is_above(team.tower, upper, lower) { upper.weight - team.friction(upper) } else { 0 }
+}
+
 pub fn Team.weight_above(self, friend: Friend) -> Int {
   Friend.all.sum(other => if @weighs_on(other, friend) { other.weight } else { 0 })
 }
@@ -71,11 +82,7 @@ pub fn Team.friction_above(self, friend: Friend) -> Int {
 }
 
 pub fn Team.load(self, friend: Friend) -> Int {
-  claim result == Friend.all.sum(other => if is_above(@tower, other, friend) {
-    other.weight - @friction(other)
-  } else {
-    0
-  })
+  claim result == Friend.all.sum(other => pressure(self, other, friend))
 
   // The pole never pulls anyone up, and never adds to what they carry.
   claim 0 <= result <= @weight_above(friend)
@@ -102,6 +109,7 @@ pub fn Team.slip(self, friend: Friend) -> Slip? {
   claim (result is not none)
     == (@load(friend) > @strength(friend) or @grip_needed(friend) > @grip(friend))
   claim if result is not none { @tower.place(friend).is_holding_on() }
+  claim never panics
 
   if @load(friend) > @strength(friend) { return :legs }
   if @grip_needed(friend) > @grip(friend) { return :grip }
@@ -129,8 +137,12 @@ pub proof fn weight_passes_down(team: Team, level: Int) {
   claim team.load(lower) >= passed
   claim if Friend.all.all(other => team.footing(other) is not :back) { team.load(lower) == passed }
 
+  prove pressure(team, upper, lower) == upper.weight - team.friction(upper)
+  prove pressure(team, upper, upper) == 0
+  prove every other: Friend { pressure(team, other, lower) >= pressure(team, other, upper) }
   prove every other: Friend {
-    team.footing(other) is :back
-      or team.weighs_on(other, lower) == (other == upper or team.weighs_on(other, upper))
+    other == upper
+      or team.footing(other) is :back
+      or pressure(team, other, lower) == pressure(team, other, upper)
   }
 }

@@ -1,14 +1,19 @@
 // Where everyone is: on the ground, stacked on one another's shoulders, or somewhere on the pole.
 import ./friends { Friend, team_size }
 
+// In centimeters, with room for the tallest pole and its flag. The limit rules out overflow.
+pub const max_height = 1000
+pub type Height = Int where 0 <= it <= max_height
+pub type ShoulderHeight = Int where 0 <= it <= max_height + 200
+
 // Someone who's clinging is on the tower's back if their feet are below its top, and is hanging
 // from the pole alone if they're above it. Descending is on purpose, and falling isn't.
 pub type Place =
   | ground
   | stacked(level: Int)
-  | clinging(feet: Int)
-  | descending(feet: Int)
-  | falling(feet: Int)
+  | clinging(feet: Height)
+  | descending(feet: Height)
+  | falling(feet: Height)
   | sprawled
 
 pub fn Place.is_holding_on(self) -> Bool { self is :stacked(_) | :clinging(_) }
@@ -25,6 +30,7 @@ pub type Tower {
       0 <= level < @stack.size and @stack[level] == friend
     }
   }
+  claim @stack.size <= team_size
 
 pub fn Tower.new() -> Tower { Tower {} }
 
@@ -35,7 +41,9 @@ pub fn Tower.top(self) -> Int { height_of(@stack) }
 
 fn height_of(stack: [Friend]) -> Int { stack.sum(friend => friend.shoulders) }
 
-pub fn Tower.feet(self, friend: Friend) -> Int {
+pub fn Tower.feet(self, friend: Friend) -> Height {
+  claim never panics
+
   match @place(friend) {
     :ground | :sprawled => 0
     :stacked(level) => height_of(@stack[..level])
@@ -43,7 +51,7 @@ pub fn Tower.feet(self, friend: Friend) -> Int {
   }
 }
 
-pub fn Tower.shoulders(self, friend: Friend) -> Int { @feet(friend) + friend.shoulders }
+pub fn Tower.shoulders(self, friend: Friend) -> ShoulderHeight { @feet(friend) + friend.shoulders }
 
 pub fn Tower.is_hanging(self, friend: Friend) -> Bool {
   @place(friend) is :clinging(feet) and feet > @top()
@@ -57,6 +65,7 @@ pub fn Tower.join(edit self, friend: Friend) {
 
   @places[Int(friend)] = :stacked(@stack.size)
   @stack.push(friend)
+  proof pigeonhole_in_range(@stack, other => Int(other), 0, team_size)
 }
 
 // Puts someone anywhere but in the stack. Whoever stood above them is left clinging to the pole.
