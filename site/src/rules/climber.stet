@@ -26,15 +26,36 @@ pub fn Climber.begin(edit self, order: Order) {
 
 // The load that their legs can bear. Bracing locks the knees, and tired legs bear far less.
 pub fn Climber.strength(self, friend: Friend) -> Int {
+  claim 0 < result <= friend.legs
+  claim (result == friend.legs) == (@order is :brace and @legs == fresh)
+
   stance = if @order is :brace { 100 } else { 88 }
   friend.legs * (35 + 65 * @legs / fresh) * stance / 10_000
 }
 
 // The percentage of their hug that their arms can give.
 pub fn Climber.hold(self, footing: Footing) -> Int {
-  claim 0 <= result <= 100
+  claim 30 <= result <= 100
+  claim (result == 100) == (@arms == fresh and not is_loose(footing, @order))
 
   (45 + 55 * @arms / fresh) * share_of_hug(footing, @order) / 100
+}
+
+spec fn is_loose(footing: Footing, order: Order) -> Bool {
+  order is :wipe | :grab or (order is :rest and footing is :stack)
+}
+
+// Tiredness never makes anyone stronger, and no order beats bracing.
+pub proof fn fresh_and_braced_is_best(
+  better: Climber,
+  worse: Climber,
+  friend: Friend,
+  footing: Footing,
+) {
+  require better.order is :brace or better.order == worse.order
+
+  claim if better.legs >= worse.legs { better.strength(friend) >= worse.strength(friend) }
+  claim if better.arms >= worse.arms { better.hold(footing) >= worse.hold(footing) }
 }
 
 // Wiping and grabbing take a hand off the pole, and resting loosens both.
@@ -46,6 +67,13 @@ table share_of_hug(footing: Footing, order: Order) -> Int {
 
 // One tick of work or of rest. Legs tire in proportion to their load.
 pub fn Climber.tire(edit self, friend: Friend, footing: Footing, load: Int) {
+  // The ground tires nobody, and nobody can hang for ever.
+  claim if footing is :ground and load == 0 {
+    @legs >= min(old @legs + 1, fresh) and @arms >= min(old @arms + 1, fresh)
+  }
+
+  claim if footing is :hanging { @arms <= max(old @arms - 1, 0) }
+
   @ticks += 1
   @legs = (@legs + legs_change(footing, @order) - 100 * load / friend.legs).clamp(0, fresh)
   @arms = (@arms + arms_change(footing, @order)).clamp(0, fresh)
@@ -70,6 +98,15 @@ table arms_change(footing: Footing, order: Order) -> Int {
   :back    | _              => -60
   :hanging | _              => -140
   :off     | _              => 0
+}
+
+// A rest is worth its looser grip: in the stack or on the ground, nothing else restores as much.
+claim every order: Order {
+  every footing in [Footing.ground, Footing.stack] {
+    order is :rest
+      or (legs_change(footing, :rest) > max(legs_change(footing, order), 0)
+        and arms_change(footing, :rest) > max(arms_change(footing, order), 0))
+  }
 }
 
 // A fall knocks the wind out of anyone.

@@ -26,20 +26,64 @@ pub fn Team.is_falling(self, friend: Friend) -> Bool { @tower.place(friend) is :
 // The most that friction can hold for someone, given the grease under their arms and on their
 // hands.
 pub fn Team.grip(self, friend: Friend) -> Int {
-  claim 0 <= result <= friend.hug
+  claim 0 < result <= friend.hug
   claim never panics
 
+  arms = @climber(friend).hold(@footing(friend))
+  friend.hug * @pole_percent(friend) * @hands_percent(friend) * arms / 1_000_000
+}
+
+// How much of a hug is left by the grease on the pole, and by that on the hands.
+fn Team.pole_percent(self, friend: Friend) -> Int {
   shoulders = @tower.shoulders(friend)
   coat = (@grease.on_pole(shoulders) + @grease.on_pole(shoulders + 20)) / 2
-  pole = 100 - 80 * min(coat, full_coat) / full_coat
-  hands = 100 - 25 * min(@grease.on_hands(friend), hands_capacity) / hands_capacity
-  arms = @climber(friend).hold(@footing(friend))
-  friend.hug * pole * hands * arms / 1_000_000
+  100 - 80 * min(coat, full_coat) / full_coat
+}
+
+fn Team.hands_percent(self, friend: Friend) -> Int {
+  100 - 25 * min(@grease.on_hands(friend), hands_capacity) / hands_capacity
+}
+
+// Wiping the pole, cleaning one's hands and resting one's arms never make a grip worse.
+pub proof fn cleaning_never_hurts(clean: Team, dirty: Team, friend: Friend) {
+  require clean.tower == dirty.tower
+  require clean.grease.bands.size == dirty.grease.bands.size
+  require every band, amount in clean.grease.bands { amount <= dirty.grease.bands[band] }
+  require clean.grease.on_hands(friend) <= dirty.grease.on_hands(friend)
+  require clean.climber(friend).order == dirty.climber(friend).order
+  require clean.climber(friend).arms >= dirty.climber(friend).arms
+
+  claim clean.grip(friend) >= dirty.grip(friend)
+
+  spec footing = clean.footing(friend)
+  prove dirty.footing(friend) == footing
+  proof climber.fresh_and_braced_is_best(
+    clean.climber(friend),
+    dirty.climber(friend),
+    friend,
+    footing,
+  )
+  prove clean.pole_percent(friend) >= dirty.pole_percent(friend) > 0
+  prove clean.hands_percent(friend) >= dirty.hands_percent(friend) > 0
+  proof product_grows(
+    friend.hug,
+    (clean.pole_percent(friend), clean.hands_percent(friend), clean.climber(friend).hold(footing)),
+    (dirty.pole_percent(friend), dirty.hands_percent(friend), dirty.climber(friend).hold(footing)),
+  )
+}
+
+proof fn product_grows(hug: Int, more: (Int, Int, Int), less: (Int, Int, Int)) {
+  require hug >= 0, more.0 >= less.0 >= 0, more.1 >= less.1 >= 0, more.2 >= less.2 >= 0
+  claim hug * more.0 * more.1 * more.2 >= hug * less.0 * less.1 * less.2
+
+  prove hug * more.0 >= hug * less.0 >= 0
+  prove hug * more.0 * more.1 >= hug * less.0 * less.1 >= 0
 }
 
 // How much of their own weight someone on the tower passes to the pole. Only bracing does that.
 pub fn Team.friction(self, friend: Friend) -> Int {
   claim 0 <= result <= min(friend.weight, @grip(friend))
+  claim (result > 0) == (@climber(friend).order is :brace)
   claim never panics
 
   if @climber(friend).order is :brace { min(@grip(friend) / 2, friend.weight) } else { 0 }
@@ -93,6 +137,13 @@ pub fn Team.load(self, friend: Friend) -> Int {
 // The grip that it takes to stay on. Someone who's hanging needs to hold their whole weight. On the
 // tower they only need to keep their balance, which is harder under a load.
 pub fn Team.grip_needed(self, friend: Friend) -> Int {
+  // Nobody stays up the pole for nothing, and nobody needs grip anywhere else.
+  claim result >= 0
+  claim (result > 0) == (@tower.place(friend).is_holding_on() and @tower.feet(friend) > 0)
+  claim if @tower.place(friend) is :clinging(feet) and feet > @tower.top() {
+    result == friend.weight
+  }
+
   match @footing(friend) {
     :hanging => friend.weight
     :stack | :back if @tower.feet(friend) > 0 => (friend.weight + @load(friend)) / 6
