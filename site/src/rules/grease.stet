@@ -12,6 +12,9 @@ pub const full_coat = 40_000
 pub const shirt_capacity = 320_000
 pub const hands_capacity = 10_000
 
+// One part in this many seeps from a shirt in a tick.
+const seepage_divisor = 16_000
+
 pub type Grease {
   pub readonly bands: List<Milligrams>,
   pub readonly shirts: [Milligrams; team_size] = [0; team_size],
@@ -21,6 +24,27 @@ pub type Grease {
   pub readonly total: Int,
 }
   claim @bands.sum() + @shirts.sum() + @hands.sum() + @ground == @total
+  claim every friend: Friend {
+    @shirts[Int(friend)] <= shirt_capacity and @hands[Int(friend)] <= hands_capacity
+  }
+  claim every method { flows_on(old self, self) }
+
+// There's as much as there was. None has gone back onto the pole, or been picked up off the ground.
+pub spec fn flows_on(before: Grease, after: Grease) -> Bool {
+  after.total == before.total
+    and after.ground >= before.ground
+    and after.bands.size == before.bands.size
+    and every band, amount in before.bands { after.bands[band] <= amount }
+}
+
+// Nobody else's shirt or hands have changed.
+pub spec fn spares_others(before: Grease, after: Grease, friend: Friend) -> Bool {
+  every other: Friend {
+    other == friend
+      or (after.on_shirt(other) == before.on_shirt(other)
+        and after.on_hands(other) == before.on_hands(other))
+  }
+}
 
 pub fn Grease.new(take bands: List<Milligrams>) -> Grease {
   claim result.bands == bands and result.total == bands.sum()
@@ -40,7 +64,9 @@ pub fn Grease.wipe(edit self, band: Int, friend: Friend, most: Milligrams) {
   require 0 <= band < @bands.size
   claim @bands[band] + @on_shirt(friend) == old (@bands[band] + @on_shirt(friend))
   claim old @bands[band] - most <= @bands[band] <= old @bands[band]
-  claim @total == old @total and @bands.size == old @bands.size
+  claim @bands[band] == max(old @bands[band] - most, 0) or @on_shirt(friend) == shirt_capacity
+  claim every other, amount in old @bands { other == band or @bands[other] == amount }
+  claim spares_others(old self, self, friend)
 
   amount = min(min(most, @bands[band]), max(shirt_capacity - @on_shirt(friend), 0))
   @bands[band] -= amount
@@ -51,9 +77,11 @@ pub fn Grease.wipe(edit self, band: Int, friend: Friend, most: Milligrams) {
 pub fn Grease.seep(edit self, friend: Friend) {
   claim @on_shirt(friend) + @on_hands(friend) == old (@on_shirt(friend) + @on_hands(friend))
   claim @on_hands(friend) >= old @on_hands(friend)
-  claim @total == old @total and @bands == old @bands
+  claim (@on_hands(friend) > old @on_hands(friend))
+    == old (@on_shirt(friend) >= seepage_divisor and @on_hands(friend) < hands_capacity)
+  claim @bands == old @bands and spares_others(old self, self, friend)
 
-  amount = min(@on_shirt(friend) / 16_000, max(hands_capacity - @on_hands(friend), 0))
+  amount = min(@on_shirt(friend) / seepage_divisor, max(hands_capacity - @on_hands(friend), 0))
   @shirts[Int(friend)] -= amount
   @hands[Int(friend)] += amount
 }
@@ -62,7 +90,9 @@ pub fn Grease.seep(edit self, friend: Friend) {
 pub fn Grease.scrub(edit self, friend: Friend) {
   claim @ground + @on_shirt(friend) + @on_hands(friend)
     == old (@ground + @on_shirt(friend) + @on_hands(friend))
-  claim @total == old @total and @bands == old @bands
+  claim @on_shirt(friend) <= max(old @on_shirt(friend) - 1, 0)
+  claim @on_hands(friend) <= max(old @on_hands(friend) - 1, 0)
+  claim @bands == old @bands and spares_others(old self, self, friend)
 
   from_shirt = min(@on_shirt(friend), 2500)
   from_hands = min(@on_hands(friend), 120)

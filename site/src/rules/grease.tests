@@ -30,3 +30,12 @@ test "scrubbing leaves it all on the ground" {
   expect grease.on_shirt(:ujang) == 0 and grease.on_hands(:ujang) == 0
   expect grease.ground == 100_000 and grease.bands == [60_000]
 }
+
+test "one scrub takes 2.5 g from a shirt and 120 mg from the hands" {
+  var grease = Grease([160_000])
+  grease.wipe(0, :ujang, 160_000)
+  for _ in 0..2000 { grease.seep(:ujang) }
+  grease.scrub(:ujang)
+  expect grease.on_shirt(:ujang) == 147_500 and grease.on_hands(:ujang) == 9880
+  expect grease.in_grams() == Grams { pole: 0, shirts: 147, hands: 10, ground: 3 }
+}

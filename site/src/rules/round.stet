@@ -1,6 +1,7 @@
 // One round of the game. Only an order, a tick or calling it a day can change it.
 import ./climber { Climber, Order, ticks_a_second }
 import ./friends { Friend }
+import ./grease { flows_on }
 import ./motion
 import ./poles { Pole }
 import ./prizes { Hung, Prizes }
@@ -120,8 +121,7 @@ pub fn Round.tick(edit self) {
     }
   }
 
-  // The grease that's on the pole, shirts, hands and ground still adds up to what there was.
-  claim @team.grease.total == old @team.grease.total
+  claim flows_on(old @team.grease, @team.grease)
   claim is_fairly_taken(old @prizes, @prizes, old @team)
   claim if old @is_over() { self == old self }
 
@@ -157,7 +157,7 @@ fn Round.untie_prizes(edit self) {
 }
 
 fn work(edit team: Team) {
-  claim team.tower == old team.tower and team.grease.total == old team.grease.total
+  claim team.tower == old team.tower and flows_on(old team.grease, team.grease)
 
   for friend in Friend.all {
     rubbing.rub(edit team, friend)

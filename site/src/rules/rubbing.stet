@@ -1,6 +1,6 @@
 // How each friend moves grease about in one tick.
 import ./friends { Friend }
-import ./grease { band_height }
+import ./grease { band_height, flows_on, shirt_capacity, spares_others }
 import ./team { Team }
 
 // The thousandths of a band's grease that come off in a tick.
@@ -12,8 +12,24 @@ const shinning_rate = 2
 const chest = 30
 
 pub fn rub(edit team: Team, friend: Friend) {
-  claim team.grease.total == old team.grease.total
+  claim flows_on(old team.grease, team.grease)
   claim team.tower == old team.tower and team.climbers == old team.climbers
+  claim spares_others(old team.grease, team.grease, friend)
+
+  // Nobody cleans a part of the pole that they couldn't touch.
+  spec shoulders = (old team).tower.shoulders(friend)
+  claim every band, amount in old team.grease.bands {
+    team.grease.bands[band] == amount
+      or (team.tower.place(friend) is not :ground | :sprawled
+        and shoulders - friend.arm < (band + 1) * band_height
+        and band * band_height <= shoulders + friend.arm)
+  }
+
+  // A wipe or a slide always takes some off, if there's any at the shoulders and the shirt has
+  // room.
+  claim if old (is_rubbing_hard(team, friend) and can_soak_up(team, friend)) {
+    team.grease.bands.sum() < old team.grease.bands.sum()
+  }
 
   is_wiping = team.climber(friend).order is :wipe
   match team.tower.place(friend) {
@@ -28,12 +44,31 @@ pub fn rub(edit team: Team, friend: Friend) {
   team.grease.seep(friend)
 }
 
+spec fn is_rubbing_hard(team: Team, friend: Friend) -> Bool {
+  place = team.tower.place(friend)
+  place is :descending(_) | :falling(_)
+    or (place.is_holding_on() and team.climber(friend).order is :wipe)
+}
+
+spec fn can_soak_up(team: Team, friend: Friend) -> Bool {
+  team.grease.on_pole(team.tower.shoulders(friend)) > 0
+    and team.grease.on_shirt(friend) < shirt_capacity
+}
+
 // Rubs the pole from the chest up to `reach` above the shoulders.
 fn rub_pole(edit team: Team, friend: Friend, reach: Int, rate: Size) {
   shoulders = team.tower.shoulders(friend)
   lowest = max((shoulders - chest) / band_height, 0)
   highest = min((shoulders + reach) / band_height, team.grease.bands.size - 1)
-  for band in lowest..=highest {
+  spec before = team.grease
+  for band in lowest..highest + 1 {
+    invariant team.grease.bands.sum() < before.bands.sum()
+      or (team.grease.bands == before.bands
+        and team.grease.on_shirt(friend) == before.on_shirt(friend)
+        and (rate == 0
+          or before.on_shirt(friend) == shirt_capacity
+          or every done in lowest..band { before.bands[done] == 0 }))
+
     team.grease.wipe(band, friend, (team.grease.bands[band] * rate).ceil_div(1000))
   }
 }
