@@ -16,3 +16,9 @@ test "anyone can reach any prize from somewhere on the pole, and none from the g
     }
   }
 }
+
+// The photo finds each prize's place by its kind.
+test "no pole has two of the same prize" {
+  prizes = each(Pole.lane, Pole.square, Pole.final).prizes().all.map(hung => hung.prize)
+  expect Set.of(prizes).size == prizes.size
+}

@@ -38,6 +38,13 @@ pub fn Hung.is_on_offer(self, friend: Friend, shoulders: ShoulderHeight) -> Bool
 }
 
 pub type Prizes { pub readonly all: List<Hung> }
+  // No prize is added, moved or exchanged, and one that has been taken stays with its taker.
+  claim every method {
+    @all.size == old @all.size and every at, hung in old @all {
+      @all[at] == hung
+        or (hung.taker is none and @all[at] == Hung { ..hung, taker: @all[at].taker })
+    }
+  }
 
 pub fn Prizes.new(take all: List<Hung>) -> Prizes { Prizes { all } }
 
@@ -46,6 +53,16 @@ pub fn Prizes.best_for(self, friend: Friend, shoulders: ShoulderHeight) -> Int? 
   claim (result is none) == @all.all(hung => not hung.is_on_offer(friend, shoulders))
   claim if result is some(at) {
     0 <= at < @all.size and @all[at].is_on_offer(friend, shoulders)
+  }
+
+  // Of two that are worth the same, it's the first.
+  claim if result is some(at) {
+    every other, hung in @all {
+      if hung.is_on_offer(friend, shoulders) {
+        hung.prize.rupiah < @all[at].prize.rupiah
+          or (hung.prize.rupiah == @all[at].prize.rupiah and at <= other)
+      }
+    }
   }
 
   var best: Int? = none
@@ -72,6 +89,9 @@ pub fn Prizes.are_all_won(self) -> Bool { @all.all(hung => hung.taker is not non
 
 // One star is for winning anything, two for half of what there is by value, and three for it all.
 pub fn Prizes.stars(self) -> Int {
+  claim (result == 0) == @all.all(hung => hung.taker is none)
+  claim (result == 3) == (@all.size > 0 and @all.all(hung => hung.taker is not none))
+
   if @won().is_empty() { return 0 }
   if @are_all_won() { 3 } else if @rupiah_won() * 2 >= @rupiah_in_all() { 2 } else { 1 }
 }

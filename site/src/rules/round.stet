@@ -16,6 +16,23 @@ pub type Round {
   pub readonly falls: Int = 0,
   pub readonly is_called_off: Bool = false,
 }
+  // These hold for whatever can be done to a round, including anything that's added later.
+  claim every method {
+    @pole == old @pole and flows_on(old @team.grease, @team.grease)
+  }
+  claim every method { is_fairly_taken(old @prizes, @prizes, old @team) }
+  claim every method {
+    every friend: Friend {
+      if @team.is_falling(friend) {
+        old (@team.is_falling(friend) or @team.slip(friend) is not none)
+      }
+    }
+  }
+  claim every pub method {
+    if old @is_over() {
+      @is_over() and self == Round { ..old self, is_called_off: @is_called_off }
+    }
+  }
 
 pub fn Round.new(pole: Pole) -> Round {
   Round { pole, team: Team(pole.grease()), prizes: pole.prizes() }
@@ -27,7 +44,11 @@ pub fn Round.is_over(self) -> Bool {
   @is_called_off or @seconds_left() <= 0 or @prizes.are_all_won()
 }
 
-pub fn Round.call_it_a_day(edit self) { @is_called_off = true }
+pub fn Round.call_it_a_day(edit self) {
+  claim @is_over() and self == Round { ..old self, is_called_off: true }
+
+  @is_called_off = true
+}
 
 pub fn Round.can_order(self, friend: Friend, order: Order) -> Bool {
   claim never panics
@@ -63,6 +84,15 @@ pub fn Round.prize_for(self, friend: Friend) -> Int? {
     0 <= at < @prizes.all.size and can_take(@team, friend, @prizes.all[at])
   }
 
+  claim never panics
+
+  // Nothing that they could take is refused, or passed over for something cheaper.
+  claim every hung in @prizes.all {
+    if can_take(@team, friend, hung) {
+      result is some(at) and @prizes.all[at].prize.rupiah >= hung.prize.rupiah
+    }
+  }
+
   if not @team.tower.place(friend).is_holding_on() or @team.slip(friend) is not none { return none }
   @prizes.best_for(friend, @team.tower.shoulders(friend))
 }
@@ -77,21 +107,46 @@ spec fn can_take(team: Team, friend: Friend, hung: Hung) -> Bool {
     and hung.out * hung.out + rise * rise <= reach * reach
 }
 
+// They've been told to grab, and have kept at it for as long as this prize's knot takes.
+spec fn has_untied(team: Team, friend: Friend, hung: Hung) -> Bool {
+  climber = team.climber(friend)
+  climber.order is :grab and climber.ticks >= hung.prize.seconds * ticks_a_second
+}
+
 // Each prize is as it was, unless it has just been taken by someone who could take it.
 spec fn is_fairly_taken(before: Prizes, after: Prizes, team: Team) -> Bool {
   after.all.size == before.all.size and every at, hung in before.all {
     after.all[at] == hung
       or (after.all[at].taker is some(friend)
         and can_take(team, friend, hung)
-        and after.all[at].prize == hung.prize)
+        and has_untied(team, friend, hung)
+        and after.all[at] == Hung { ..hung, taker: friend })
   }
+}
+
+// If they had finished untying a prize, it has come down, if only to another who had too.
+spec fn is_rewarded(before: Round, friend: Friend, after: Prizes) -> Bool {
+  at = before.prize_for(friend) else return true
+  not has_untied(before.team, friend, before.prizes.all[at]) or after.all.get(at)?.taker is not none
 }
 
 // An order that can't be followed is ignored, and so is one that's being followed already.
 pub fn Round.give(edit self, friend: Friend, order: Order) {
   // An order moves nobody, no grease and no prize until time passes.
   claim @team.tower == old @team.tower and @team.grease == old @team.grease
-  claim @prizes == old @prizes
+  claim @prizes == old @prizes and @ticks == old @ticks and @falls == old @falls
+
+  // It's followed if it can be, by that friend alone, and shouting restores nobody's stamina.
+  claim every other: Friend {
+    @team.climber(other)
+      == if other == friend
+          and old @can_order(friend, order)
+          and old @team.climber(friend).order != order {
+            Climber { ..old @team.climber(other), order, ticks: 0 }
+          } else {
+            old @team.climber(other)
+          }
+  }
 
   if @can_order(friend, order) and @team.climber(friend).order != order {
     @team.climber(friend).begin(order)
@@ -121,9 +176,14 @@ pub fn Round.tick(edit self) {
     }
   }
 
-  claim flows_on(old @team.grease, @team.grease)
-  claim is_fairly_taken(old @prizes, @prizes, old @team)
-  claim if old @is_over() { self == old self }
+  claim @falls
+    == old @falls + Friend.all.count(
+      friend => @team.is_falling(friend) and not (old self).team.is_falling(friend)
+    )
+  claim if old @is_over() { self == old self } else { @ticks == old @ticks + 1 }
+  claim if not old @is_over() {
+    every friend: Friend { is_rewarded(old self, friend, @prizes) }
+  }
 
   if @is_over() { return }
 
@@ -137,11 +197,20 @@ pub fn Round.tick(edit self) {
 
 // Whoever is grabbing works at the best prize in their reach, and braces when there's none left.
 fn Round.untie_prizes(edit self) {
-  claim is_fairly_taken(old @prizes, @prizes, old @team)
+  claim every friend: Friend { is_rewarded(old self, friend, @prizes) }
   claim @team.tower == old @team.tower and @team.grease == old @team.grease
 
+  spec before = self
   var finished = List<Friend>()
-  for friend in Friend.all {
+  for turn, friend in Friend.all {
+    invariant @team == before.team and is_fairly_taken(before.prizes, @prizes, before.team)
+    invariant every other: Friend { Int(other) >= turn or is_rewarded(before, other, @prizes) }
+
+    prove Int(friend) == turn
+    prove if before.prize_for(friend) is some(at) and @prizes.all[at].taker is none {
+      @prize_for(friend) == at
+    }
+
     climber = @team.climber(friend)
     if climber.order is :grab and @prize_for(friend) is some(at) {
       if climber.ticks < @prizes.all[at].prize.seconds * ticks_a_second { continue }

@@ -1,3 +1,5 @@
+import ./tower { Place }
+
 pub fn run(edit round: Round, seconds: Int) {
   for _ in 0..seconds * ticks_a_second { round.tick() }
 }
@@ -196,6 +198,61 @@ test "a grab that's interrupted has to start again, but one that's repeated does
   round.give(:dewi, :grab)
   round.tick()
   expect interrupted.prizes.won().size == 0 and round.prizes.won().size == 1
+}
+
+test "when two untie the same prize in the same tick, one gets it and the other gets the next" {
+  var round = Round(:lane)
+  build(edit round, [:bambang, :butet])
+
+  // Butet needs a cleaner pole to bear the two of them.
+  round.give(:butet, :wipe)
+  run(edit round, 5)
+  build(edit round, [:dewi])
+  round.team.tower.move(:wayan, :clinging(270))
+  round.give(:dewi, :grab)
+  round.give(:wayan, :grab)
+  expect round.prize_for(:dewi) == 1 and round.prize_for(:wayan) == 1
+  run(edit round, 1)
+  round.tick()
+  expect takers(round) == [:dewi, :wayan, none, none, none, none]
+  expect round.prizes.rupiah_won() == 65_000
+}
+
+test "someone who slips as the knot comes undone doesn't get the prize" {
+  var round = Round(:lane)
+  build(edit round, [:bambang, :butet, :dewi])
+  round.give(:dewi, :grab)
+  run(edit round, 1)
+  round.team.tower.move(:butet, :descending(142))
+  round.tick()
+  expect round.team.is_falling(:dewi) and round.prizes.won().is_empty()
+}
+
+test "calling it a day keeps the winnings, and stops a grab that was nearly done" {
+  var round = Round(:lane)
+  build(edit round, [:bambang, :butet, :dewi])
+  round.give(:dewi, :grab)
+  run(edit round, 2)
+  round.call_it_a_day()
+  run(edit round, 5)
+  expect round.is_over() and takers(round) == [none, :dewi, none, none, none, none]
+}
+
+fn allowed(round: Round, friend: Friend) -> List<Order> {
+  orders: List<Order> = [:climb, :brace, :wipe, :rest, :grab, :swap(:butet), :swap(:agus), :down]
+  orders.filter(order => round.can_order(friend, order))
+}
+
+test "each place allows just the orders that make sense there" {
+  var round = Round(:lane)
+  build(edit round, [:bambang, :butet, :dewi])
+  expect allowed(round, :ujang) == [:climb, :wipe, :rest, :swap(:butet)]
+  expect allowed(round, :bambang) == [:brace, :wipe, :rest, :down]
+  expect allowed(round, :dewi) == [:climb, :brace, :wipe, :rest, :grab, :down]
+  round.team.tower.move(:agus, :clinging(100))
+  expect allowed(round, :agus) == [:climb, :brace, :wipe, :rest, :down]
+  round.team.tower.move(:agus, each(Place.descending(270), Place.falling(270), Place.sprawled))
+  expect allowed(round, :agus).is_empty()
 }
 
 type Pause = Int where 0 <= it <= 60
