@@ -1,5 +1,6 @@
 // How each friend moves in one tick. Speeds are in centimeters a tick.
 import ./friends { Friend }
+import ./headroom { fits, leaves_room_for_swaps }
 import ./team { Team }
 
 const scramble_speed = 4
@@ -12,10 +13,14 @@ const run_up_ticks = 14
 const sprawl_ticks = 50
 
 // The highest that someone's feet can be, with the top of the pole still in their arms.
-pub fn ceiling(friend: Friend, pole_height: Int) -> Int { pole_height - 15 - friend.shoulders }
+pub fn ceiling(friend: Friend, pole_height: Int) -> Int {
+  pole_height - headroom.margin - friend.shoulders
+}
 
 // Those who are slipping start to fall, and everyone else gets on with their orders.
 pub fn move_team(edit team: Team, slipping: [Friend], pole_height: Int) {
+  proved require leaves_room_for_swaps(pole_height), fits(team.tower, pole_height)
+  claim fits(team.tower, pole_height)
   claim every friend in slipping { team.is_falling(friend) }
   claim every friend: Friend {
     if team.is_falling(friend) { slipping.has(friend) or old team.is_falling(friend) }
@@ -27,10 +32,18 @@ pub fn move_team(edit team: Team, slipping: [Friend], pole_height: Int) {
     if not slipping.has(friend) { advance(edit team, friend, pole_height) }
   }
 
-  for friend in slipping { team.tower.move(friend, :falling(team.tower.feet(friend))) }
+  for friend in slipping {
+    invariant fits(team.tower, pole_height)
+
+    proof headroom.any_level_fits(team.tower, pole_height)
+    team.tower.move(friend, :falling(team.tower.feet(friend)))
+  }
 }
 
 fn advance(edit team: Team, friend: Friend, pole_height: Int) {
+  proved require leaves_room_for_swaps(pole_height), fits(team.tower, pole_height)
+  claim fits(team.tower, pole_height)
+
   // Moving never makes anyone fall.
   claim every other: Friend {
     if team.is_falling(other) { old team.is_falling(other) }
@@ -38,6 +51,8 @@ fn advance(edit team: Team, friend: Friend, pole_height: Int) {
 
   claim team.grease == old team.grease
 
+  proof headroom.any_level_fits(team.tower, pole_height)
+  proof headroom.one_more_fits(team.tower, friend, pole_height)
   order = team.climber(friend).order
   ticks = team.climber(friend).ticks
   feet = team.tower.feet(friend)

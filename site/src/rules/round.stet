@@ -2,6 +2,7 @@
 import ./climber { Climber, Order, ticks_a_second }
 import ./friends { Friend }
 import ./grease { flows_on }
+import ./headroom
 import ./motion
 import ./poles { Pole }
 import ./prizes { Hung, Prizes }
@@ -16,6 +17,7 @@ pub type Round {
   pub readonly falls: Int = 0,
   pub readonly is_called_off: Bool = false,
 }
+  claim headroom.fits(@team.tower, @pole.height)
   // These hold for whatever can be done to a round, including anything that's added later.
   claim every method {
     @pole == old @pole and flows_on(old @team.grease, @team.grease)
@@ -233,4 +235,11 @@ fn work(edit team: Team) {
     (footing, load) = (team.footing(friend), team.load(friend))
     team.climber(friend).tire(friend, footing, load)
   }
+}
+
+pub proof fn nobody_is_past_the_top(round: Round, friend: Friend) {
+  claim 0 <= round.team.tower.feet(friend)
+    and round.team.tower.shoulders(friend) < round.pole.height
+
+  proof headroom.any_level_fits(round.team.tower, round.pole.height)
 }

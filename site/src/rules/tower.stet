@@ -60,18 +60,21 @@ pub fn Tower.is_hanging(self, friend: Friend) -> Bool {
 // Stands someone who was clinging on the top of the stack.
 pub fn Tower.join(edit self, friend: Friend) {
   require @place(friend) is :clinging(_)
+  proved require @feet(friend) == @top()
   claim @stack == old @stack + [friend]
   claim every other: Friend { other == friend or @place(other) == old @place(other) }
+  claim every other: Friend { @feet(other) == old @feet(other) }
 
+  proof has_a_free_level(self, friend)
   @places[Int(friend)] = :stacked(@stack.size)
   @stack.push(friend)
-  proof pigeonhole_in_range(@stack, other => Int(other), 0, team_size)
 }
 
 // Puts someone anywhere but in the stack. Whoever stood above them is left clinging to the pole.
 pub fn Tower.move(edit self, friend: Friend, to: Place) {
   require to is not :stacked(_)
-  claim @place(friend) == to
+  claim @place(friend) == to and @stack.size <= old @stack.size
+  claim every other: Friend { other == friend or @feet(other) == old @feet(other) }
   claim every other: Friend {
     other == friend
       or @place(other) == old @place(other)
@@ -93,6 +96,7 @@ pub fn Tower.move(edit self, friend: Friend, to: Place) {
 pub fn Tower.swap(edit self, fresh: Friend, tired: Friend) {
   require @place(fresh) is :clinging(_) and @place(tired) is :stacked(_)
   claim @place(fresh) == old @place(tired) and @place(tired) == :descending(old @feet(tired))
+  claim @stack.size == old @stack.size
   claim every other: Friend {
     other == fresh or other == tired or @place(other) == old @place(other)
   }
@@ -102,6 +106,13 @@ pub fn Tower.swap(edit self, fresh: Friend, tired: Friend) {
   @places[Int(tired)] = :descending(feet)
   @places[Int(fresh)] = :stacked(level)
   @stack[level] = fresh
+}
+
+pub proof fn has_a_free_level(tower: Tower, friend: Friend) {
+  require tower.place(friend) is not :stacked(_)
+  claim tower.stack.size < team_size
+
+  proof pigeonhole_in_range(tower.stack + [friend], other => Int(other), 0, team_size)
 }
 
 // Nobody in the stack stands on air.
