@@ -17,6 +17,35 @@ pub fn ceiling(friend: Friend, pole_height: Int) -> Int {
   pole_height - headroom.margin - friend.shoulders
 }
 
+// Whoever is falling gets lower, until they land with a bruise. Nobody is caught on the way.
+pub spec fn keeps_falling(before: Team, after: Team, friend: Friend) -> Bool {
+  :falling(feet) = before.tower.place(friend) else return true
+  if feet > 0 {
+    return after.tower.place(friend) is :falling(lower) and lower < feet
+  }
+
+  (was, now) = (before.climber(friend), after.climber(friend))
+  after.tower.place(friend) is :sprawled
+    and now.legs <= max(was.legs - 1, 0)
+    and now.arms <= max(was.arms - 1, 0)
+}
+
+pub spec fn is_nobody_swapping(team: Team) -> Bool {
+  every friend: Friend { team.climber(friend).order is not :swap(_) }
+}
+
+// They've gone up by no more than 4 cm, or down by no more than 15.
+pub spec fn is_no_leap(before: Team, after: Team, friend: Friend) -> Bool {
+  -15 <= after.tower.feet(friend) - before.tower.feet(friend) <= 4
+}
+
+// Another's move can only change someone's place in the stack.
+spec fn is_left_alone(before: Team, after: Team, friend: Friend) -> Bool {
+  after.climber(friend) == before.climber(friend)
+    and (before.tower.place(friend) is :stacked(_)
+      or after.tower.place(friend) == before.tower.place(friend))
+}
+
 // Those who are slipping start to fall, and everyone else gets on with their orders.
 pub fn move_team(edit team: Team, slipping: [Friend], pole_height: Int) {
   proved require leaves_room_for_swaps(pole_height), fits(team.tower, pole_height)
@@ -27,8 +56,36 @@ pub fn move_team(edit team: Team, slipping: [Friend], pole_height: Int) {
   }
 
   claim team.grease == old team.grease
+  claim every friend: Friend {
+    slipping.has(friend) or keeps_falling(old team, team, friend)
+  }
 
-  for friend in Friend.all {
+  claim if old is_nobody_swapping(team) {
+    every friend: Friend { is_no_leap(old team, team, friend) }
+  }
+
+  spec before = team
+  for turn, friend in Friend.all {
+    invariant fits(team.tower, pole_height)
+    invariant every other: Friend {
+      if Int(other) < turn {
+        slipping.has(other) or keeps_falling(before, team, other)
+      } else {
+        is_left_alone(before, team, other)
+      }
+    }
+
+    invariant if is_nobody_swapping(before) {
+      every other: Friend {
+        if Int(other) < turn {
+          is_no_leap(before, team, other)
+        } else {
+          team.tower.feet(other) == before.tower.feet(other)
+        }
+      }
+    }
+
+    prove Int(friend) == turn
     if not slipping.has(friend) { advance(edit team, friend, pole_height) }
   }
 
@@ -50,6 +107,13 @@ fn advance(edit team: Team, friend: Friend, pole_height: Int) {
   }
 
   claim team.grease == old team.grease
+  claim keeps_falling(old team, team, friend)
+  claim every other: Friend { other == friend or is_left_alone(old team, team, other) }
+  claim if old team.climber(friend).order is not :swap(_) {
+    is_no_leap(old team, team, friend) and every other: Friend {
+      other == friend or team.tower.feet(other) == old team.tower.feet(other)
+    }
+  }
 
   proof headroom.any_level_fits(team.tower, pole_height)
   proof headroom.one_more_fits(team.tower, friend, pole_height)

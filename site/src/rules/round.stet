@@ -182,6 +182,14 @@ pub fn Round.tick(edit self) {
     == old @falls + Friend.all.count(
       friend => @team.is_falling(friend) and not (old self).team.is_falling(friend)
     )
+  claim if not old @is_over() {
+    every friend: Friend { motion.keeps_falling(old @team, @team, friend) }
+  }
+
+  claim if old motion.is_nobody_swapping(@team) {
+    every friend: Friend { motion.is_no_leap(old @team, @team, friend) }
+  }
+
   claim if old @is_over() { self == old self } else { @ticks == old @ticks + 1 }
   claim if not old @is_over() {
     every friend: Friend { is_rewarded(old self, friend, @prizes) }
@@ -201,6 +209,12 @@ pub fn Round.tick(edit self) {
 fn Round.untie_prizes(edit self) {
   claim every friend: Friend { is_rewarded(old self, friend, @prizes) }
   claim @team.tower == old @team.tower and @team.grease == old @team.grease
+  claim every friend: Friend {
+    (was, now) = (old @team.climber(friend), @team.climber(friend))
+    now.legs == was.legs
+      and now.arms == was.arms
+      and (now.order == was.order or now.order is :brace)
+  }
 
   spec before = self
   var finished = List<Friend>()
@@ -229,6 +243,11 @@ fn Round.untie_prizes(edit self) {
 
 fn work(edit team: Team) {
   claim team.tower == old team.tower and flows_on(old team.grease, team.grease)
+  claim every friend: Friend {
+    (was, now) = (old team.climber(friend), team.climber(friend))
+    now.order == was.order
+      and (not team.is_falling(friend) or (now.legs == was.legs and now.arms == was.arms))
+  }
 
   for friend in Friend.all {
     rubbing.rub(edit team, friend)

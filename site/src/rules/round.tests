@@ -255,6 +255,23 @@ test "each place allows just the orders that make sense there" {
   expect allowed(round, :agus).is_empty()
 }
 
+fn count_swaps(before: Team, after: Team) -> Int {
+  Friend.all.count(
+    friend => before.climber(friend).order is :swap(_) and after.climber(friend).order is :brace
+  )
+}
+
+test "two swaps in one tick lower the friend above them by both differences in height" {
+  var round = Round(:lane)
+  build(edit round, [:bambang, :agus, :butet])
+  round.give(:ujang, :swap(:agus))
+  for _ in 0..35 { round.tick() }
+  round.give(:dewi, :swap(:bambang))
+  while round.team.tower.stack == [:bambang, :agus, :butet] { round.tick() }
+  expect round.team.tower.stack == [:dewi, :ujang, :butet]
+  expect round.team.tower.feet(:butet) == 142 + 146 - 12 - 26
+}
+
 type Pause = Int where 0 <= it <= 60
 data Shout { friend: Friend, order: Order, pause: Pause }
 
@@ -265,17 +282,25 @@ test "whatever is shouted, nobody leaps, sinks or climbs off the pole" (
 ) {
   var round = Round(pole)
   build(edit round, [:bambang, :butet, :wayan])
+  var earlier_swaps = 0, swaps = 0
   for shout in shouts {
     round.give(shout.friend, shout.order)
     for _ in 0..shout.pause {
-      before = copy round.team.tower
+      before = copy round.team
       round.tick()
+      (earlier_swaps, swaps) = (swaps, count_swaps(before, round.team))
       for friend in Friend.all {
         expect round.team.tower.feet(friend) >= 0
         expect round.team.tower.shoulders(friend) < pole.height
 
-        // The most is when the tallest relieves the shortest.
-        expect (round.team.tower.feet(friend) - before.feet(friend)).abs() <= 30
+        // A swap adds the most when the tallest relieves the shortest. One in the tick before may
+        // have moved the place that a newcomer steps into.
+        rise = round.team.tower.feet(friend) - before.tower.feet(friend)
+        expect if swaps == 0 {
+          -15 <= rise <= 4
+        } else {
+          rise.abs() <= 30 * (swaps + earlier_swaps)
+        }
       }
     }
   }
