@@ -55,7 +55,7 @@ pub fn move_team(edit team: Team, slipping: [Friend], pole_height: Int) {
     if team.is_falling(friend) { slipping.has(friend) or old team.is_falling(friend) }
   }
 
-  claim team.grease == old team.grease
+  claim team.grease == old team.grease and team.has_worked_no_longer_than(old team)
   claim every friend: Friend {
     slipping.has(friend) or keeps_falling(old team, team, friend)
   }
@@ -106,7 +106,7 @@ fn advance(edit team: Team, friend: Friend, pole_height: Int) {
     if team.is_falling(other) { old team.is_falling(other) }
   }
 
-  claim team.grease == old team.grease
+  claim team.grease == old team.grease and team.has_worked_no_longer_than(old team)
   claim keeps_falling(old team, team, friend)
   claim every other: Friend { other == friend or is_left_alone(old team, team, other) }
   claim if old team.climber(friend).order is not :swap(_) {

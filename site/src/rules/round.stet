@@ -1,13 +1,16 @@
 // One round of the game. Only an order, a tick or calling it a day can change it.
 import ./climber { Climber, Order, ticks_a_second }
-import ./friends { Friend }
-import ./grease { flows_on }
+import ./friends { Friend, team_size }
+import ./grease { band_height, flows_on, full_coat }
 import ./headroom
 import ./motion
 import ./poles { Pole }
 import ./prizes { Hung, Prizes }
 import ./rubbing
 import ./team { Team }
+import ./tower { max_height }
+
+const most_grease = max_height / band_height * full_coat
 
 pub type Round {
   pub readonly pole: Pole,
@@ -18,6 +21,10 @@ pub type Round {
   pub readonly is_called_off: Bool = false,
 }
   claim headroom.fits(@team.tower, @pole.height)
+  // The clock stops at zero, so nothing that it counts can overflow. Nor can the grease.
+  claim 0 <= @ticks <= @pole.seconds * ticks_a_second and 0 <= @falls <= @ticks * team_size
+  claim @team.has_worked_at_most(@ticks)
+  claim @team.grease.total <= most_grease
   // These hold for whatever can be done to a round, including anything that's added later.
   claim every method {
     @pole == old @pole and flows_on(old @team.grease, @team.grease)
@@ -37,6 +44,8 @@ pub type Round {
   }
 
 pub fn Round.new(pole: Pole) -> Round {
+  claim never panics
+
   Round { pole, team: Team(pole.grease()), prizes: pole.prizes() }
 }
 
@@ -134,6 +143,8 @@ spec fn is_rewarded(before: Round, friend: Friend, after: Prizes) -> Bool {
 
 // An order that can't be followed is ignored, and so is one that's being followed already.
 pub fn Round.give(edit self, friend: Friend, order: Order) {
+  claim never panics
+
   // An order moves nobody, no grease and no prize until time passes.
   claim @team.tower == old @team.tower and @team.grease == old @team.grease
   claim @prizes == old @prizes and @ticks == old @ticks and @falls == old @falls
@@ -169,6 +180,9 @@ pub fn Round.is_reckless(self, friend: Friend, order: Order) -> Bool {
 }
 
 pub fn Round.tick(edit self) {
+  claim never panics
+  claim terminates
+
   // Someone starts to fall exactly when their strength or their grip is exceeded.
   claim every friend: Friend {
     if not old @is_over() and not old @team.is_falling(friend) {
@@ -242,18 +256,35 @@ fn Round.untie_prizes(edit self) {
 }
 
 fn work(edit team: Team) {
+  proved require team.has_worked_at_most(Int.max_value() - 1), team.grease.total <= most_grease
+  claim never panics
   claim team.tower == old team.tower and flows_on(old team.grease, team.grease)
-  claim every friend: Friend {
-    (was, now) = (old team.climber(friend), team.climber(friend))
-    now.order == was.order
-      and (not team.is_falling(friend) or (now.legs == was.legs and now.arms == was.arms))
-  }
+  claim every friend: Friend { has_worked_a_tick(old team, team, friend) }
 
-  for friend in Friend.all {
+  spec before = team
+  for turn, friend in Friend.all {
+    invariant team.tower == before.tower and flows_on(before.grease, team.grease)
+    invariant every other: Friend {
+      if Int(other) < turn {
+        has_worked_a_tick(before, team, other)
+      } else {
+        team.climber(other) == before.climber(other)
+      }
+    }
+
+    prove Int(friend) == turn
     rubbing.rub(edit team, friend)
     (footing, load) = (team.footing(friend), team.load(friend))
     team.climber(friend).tire(friend, footing, load)
   }
+}
+
+// Someone who's falling neither tires nor recovers.
+spec fn has_worked_a_tick(before: Team, after: Team, friend: Friend) -> Bool {
+  (was, now) = (before.climber(friend), after.climber(friend))
+  now.order == was.order
+    and now.ticks == was.ticks + 1
+    and (not before.is_falling(friend) or (now.legs == was.legs and now.arms == was.arms))
 }
 
 pub proof fn nobody_is_past_the_top(round: Round, friend: Friend) {

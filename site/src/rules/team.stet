@@ -12,6 +12,16 @@ pub fn Team.new(take grease: Grease) -> Team {
 
 pub fn Team.climber(self, friend: Friend) -> edit Climber { @climbers[Int(friend)] }
 
+pub spec fn Team.has_worked_at_most(self, ticks: Int) -> Bool {
+  every friend: Friend { 0 <= @climber(friend).ticks <= ticks }
+}
+
+pub spec fn Team.has_worked_no_longer_than(self, before: Team) -> Bool {
+  every friend: Friend {
+    @climber(friend).ticks == 0 or @climber(friend).ticks == before.climber(friend).ticks
+  }
+}
+
 pub fn Team.footing(self, friend: Friend) -> Footing {
   match @tower.place(friend) {
     :ground => :ground
@@ -130,6 +140,7 @@ pub fn Team.load(self, friend: Friend) -> Int {
 
   // The pole never pulls anyone up, and never adds to what they carry.
   claim 0 <= result <= @weight_above(friend)
+  claim result <= Friend.all.sum(other => other.weight)
 
   @weight_above(friend) - @friction_above(friend)
 }
