@@ -19,6 +19,11 @@ pub table Command | title: Str | about: Str {
 pub fn call_for(round: Round, friend: Friend, command: Command) -> (Friend, Order)? {
   claim if result is some((who, order)) { round.can_order(who, order) }
 
+  // A card's swap always involves that friend, and its other buttons command nobody else.
+  claim if result is some((who, order)) {
+    (order is :swap(_)) == (command is :swap) and (who == friend or order == :swap(friend))
+  }
+
   call: (Friend, Order) = match command {
     :climb => (friend, :climb)
     :brace => (friend, :brace)

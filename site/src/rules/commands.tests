@@ -42,3 +42,19 @@ test "a swap is judged by what the newcomer can bear once they're bracing" {
   round.give(:ujang, :rest)
   expect round.team.load(:bambang) == 104 and not round.is_reckless(:dewi, :swap(:bambang))
 }
+
+test "every other button gives the order that it names, if that can be given" {
+  round = three_high()
+  for (command, order) in [
+    (Command.climb, Order.climb),
+    (Command.brace, Order.brace),
+    (Command.wipe, Order.wipe),
+    (Command.rest, Order.rest),
+    (Command.grab, Order.grab),
+    (Command.down, Order.down),
+  ] {
+    expect call_for(round, :dewi, command) == (Friend.dewi, order)
+  }
+
+  expect call_for(round, :ujang, :brace) is none
+}

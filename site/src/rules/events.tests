@@ -1,3 +1,5 @@
+import ./round { build }
+
 test "a collapse is told from the first slip to the last landing" {
   var round = Round(:lane), events = List<Event>()
   for tick in 0..200 {
@@ -10,4 +12,17 @@ test "a collapse is told from the first slip to the last landing" {
   }
 
   expect events == [:stood(:dewi, 0), :stood(:agus, 1), :slipped(:agus), :landed(:agus)]
+}
+
+test "each prize is announced once, with its taker" {
+  var round = Round(:lane), events = List<Event>()
+  build(edit round, [:bambang, :butet, :dewi])
+  round.give(:dewi, :grab)
+  for _ in 0..100 {
+    before = copy round
+    round.tick()
+    events.append(between(before, round))
+  }
+
+  expect events == [:took(:dewi, :sandals), :took(:dewi, :crackers)]
 }

@@ -35,7 +35,15 @@ pub fn Records.enter(edit self, pole: Pole, score: Score) -> Bool {
     }
   }
 
-  claim if result { @best(pole) == score }
+  claim if result { @best(pole) == score } else { identical(self, old self) }
+  claim every name, best in old @by_pole { name == pole.name or @by_pole.get(name) == best }
+
+  // More winnings always count. The same winnings count only if they cleared the pole sooner.
+  claim result == match old @best(pole) {
+    none => score.rupiah > 0
+    some(best) => score.rupiah > best.rupiah
+      or (score.rupiah == best.rupiah and score.stars == 3 and score.seconds < best.seconds)
+  }
 
   if not score.beats(@best(pole)) { return false }
   @by_pole[pole.name] = score

@@ -48,6 +48,40 @@ test "the results say who took each prize, and a worse round leaves the record a
   expect text_of(tab, "#lane .best") == "Best: Rp 65,000"
 }
 
+test "two tabs that finish one after the other keep the better round, and each pole's own" {
+  set_time_limit(2m)
+  (better, worse) = (start_round(), start_round())
+  for tab in [better, worse] {
+    tab.resize(860, 560)
+    stack_up(tab, ["Bambang", "Butet", "Dewi"])
+    tab.click("Pause")
+    tab.click("Grab, Dewi")
+  }
+
+  for tab in [better, worse] { tab.click("Resume") }
+  while text_of(worse, ".winnings") == "Rp 0" { wait(200ms) }
+  worse.click("Pause")
+  wait(2s)
+  expect text_of(better, ".winnings") == "Rp 65,000" and text_of(worse, ".winnings") == "Rp 40,000"
+
+  worse.store(:local, "records", `{"by_pole":{"final":{"rupiah":110000,"stars":1,"seconds":99}}}`)
+  call_it_a_day(better)
+  call_it_a_day(worse)
+  expect better.is_visible("New best") and not worse.is_visible("New best")
+  worse.reload()
+  expect worse.texts(css(".best")) == ["Best: Rp 65,000", "Best: Rp 110,000"]
+}
+
+test "records that can't be read don't stop the game" {
+  tab = open_tab("/")
+  tab.store(:local, "records", `{"by_pole":{"lane":7}}`)
+  tab.reload()
+  expect tab.count(css(".best")) == 0
+  tab.click("Start climbing")
+  call_it_a_day(tab)
+  expect text_of(tab, "h1") == "Nothing but grease"
+}
+
 fn color_in_photo(tab: BrowserTab, x: F64, y: F64) -> (Int, Int, Int) {
   // The photo is 500 cm wide, and starts 125 cm below the ground.
   box = tab.bounding_box(css("#scene"))
