@@ -1,4 +1,6 @@
+import ./grease { full_coat }
 import ./round { build }
+import ./team { stacked_team }
 
 fn three_high() -> Round {
   var round = Round(:lane)
@@ -16,6 +18,31 @@ test "a swap that's asked of someone on the ground relieves whoever is nearest t
   round = three_high()
   expect round.team.strain(:agus) > max(round.team.strain(:bambang), round.team.strain(:dewi))
   expect call_for(round, :butet, :swap) == (Friend.butet, Order.swap(:agus))
+}
+
+test "a swap passes over the friend who is most like them, if the load would be too much" {
+  var team = stacked_team([:butet, :agus, :dewi], full_coat)
+  team.climber(:dewi).begin(:rest)
+  team.climber(:agus).begin(:rest)
+
+  // Bambang is the nearest in weight. The load is 120 kg, which is 80% of 150.
+  team.climber(:bambang).legs = 47_700
+  expect team.strength(:bambang) == 151 and substitute_for(team, :butet) == :bambang
+  expect can_stand_in(team, :bambang, :butet)
+  team.climber(:bambang).legs = 47_000
+  expect team.strength(:bambang) == 148 and not can_stand_in(team, :bambang, :butet)
+
+  // Without Dewi it's 68 kg, which Wayan can bear and Bambang now can't.
+  team.tower.move(:dewi, :sprawled)
+  team.climber(:bambang).legs = 0
+  expect substitute_for(team, :butet) == :wayan
+}
+
+test "a swap calls up nobody who is in the tower, or already on the way" {
+  var round = three_high()
+  round.give(:agus, :rest)
+  round.give(:butet, :climb)
+  expect call_for(round, :bambang, :swap) == (Friend.wayan, Order.swap(:bambang))
 }
 
 test "asking twice doesn't send a second friend" {

@@ -34,3 +34,15 @@ test "stars are for something, for half and for everything" {
   prizes.award(2, :dewi, 600)
   expect prizes.stars() == 3
 }
+
+test "just under half by value is one star, however many prizes that is" {
+  var prizes = Prizes([Prize.fan, Prize.noodles, Prize.cooker].map(prize => Hung {
+    prize,
+    out: 0,
+    height: 400,
+  }))
+
+  prizes.award(0, :dewi, 400)
+  prizes.award(1, :dewi, 400)
+  expect prizes.rupiah_won() == 360_000 and prizes.stars() == 1
+}

@@ -45,6 +45,10 @@ pub type Round {
 
 pub fn Round.new(pole: Pole) -> Round {
   claim never panics
+  claim result.pole == pole and result.ticks == 0 and not result.is_over()
+  claim result.prizes.all.all(hung => hung.taker is none)
+  claim result.team.grease.bands.sum() == result.team.grease.total
+  claim every friend: Friend { result.team.tower.place(friend) is :ground }
 
   Round { pole, team: Team(pole.grease()), prizes: pole.prizes() }
 }

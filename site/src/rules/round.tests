@@ -251,6 +251,10 @@ test "each place allows just the orders that make sense there" {
   expect allowed(round, :dewi) == [:climb, :brace, :wipe, :rest, :grab, :down]
   round.team.tower.move(:agus, :clinging(100))
   expect allowed(round, :agus) == [:climb, :brace, :wipe, :rest, :down]
+
+  // At the very top he can't climb, and on that much grease he's slipping, so he can't grab.
+  round.team.tower.move(:agus, :clinging(600 - 15 - 146))
+  expect allowed(round, :agus) == [:brace, :wipe, :rest, :down]
   round.team.tower.move(:agus, each(Place.descending(270), Place.falling(270), Place.sprawled))
   expect allowed(round, :agus).is_empty()
 }

@@ -43,6 +43,7 @@ test "sliding rubs hardest, whatever the order was, but only what's hugged" {
 
 test "hanging rubs a little, and nothing else rubs the pole at all" {
   expect rubbed(:clinging(277), :climb) == evenly(19, 22, 80)
+  expect rubbed(:clinging(293), :brace) == evenly(20, 22, 80)
   expect rubbed(:clinging(276), :climb).is_empty()
   expect rubbed(:ground, :wipe).is_empty() and rubbed(:sprawled, :wipe).is_empty()
 }

@@ -81,6 +81,10 @@ test "grip comes from the grease at the shoulders and in the band above, and fro
     expect team.grip(:ujang) == grip
   }
 
+  var higher = stacked_team([], 0)
+  higher.grease = Grease(List.filled_by(40, at => if at == 8 { full_coat } else { 0 }))
+  higher.tower.move(:ujang, :clinging(19))
+  expect higher.grip(:ujang) == 92
   expect stacked_team([:ujang], 2 * full_coat).grip(:ujang) == 18
 }
 
