@@ -36,10 +36,6 @@ pub proof fn any_level_fits(tower: Tower, pole_height: Int) {
   claim every friend: Friend {
     if tower.place(friend) is :stacked(_) { tower.feet(friend) + tallest + margin <= pole_height }
   }
-
-  prove every level in 0..tower.stack.size { height_below(tower, level) <= level * tallest } by {
-    bound_height(tower, level)
-  }
 }
 
 // Someone who has climbed as high as the top of the stack can join it.

@@ -66,7 +66,6 @@ pub fn move_team(edit team: Team, slipping: [Friend], pole_height: Int) {
 
   spec before = team
   for turn, friend in Friend.all {
-    invariant fits(team.tower, pole_height)
     invariant every other: Friend {
       if Int(other) < turn {
         slipping.has(other) or keeps_falling(before, team, other)
@@ -85,16 +84,10 @@ pub fn move_team(edit team: Team, slipping: [Friend], pole_height: Int) {
       }
     }
 
-    prove Int(friend) == turn
     if not slipping.has(friend) { advance(edit team, friend, pole_height) }
   }
 
-  for friend in slipping {
-    invariant fits(team.tower, pole_height)
-
-    proof headroom.any_level_fits(team.tower, pole_height)
-    team.tower.move(friend, :falling(team.tower.feet(friend)))
-  }
+  for friend in slipping { team.tower.move(friend, :falling(team.tower.feet(friend))) }
 }
 
 fn advance(edit team: Team, friend: Friend, pole_height: Int) {

@@ -95,11 +95,10 @@ fn Round.has_room_to_climb(self, friend: Friend) -> Bool {
 
 // The position of the prize that someone would get if they grabbed now.
 pub fn Round.prize_for(self, friend: Friend) -> Int? {
+  claim never panics
   claim if result is some(at) {
     0 <= at < @prizes.all.size and can_take(@team, friend, @prizes.all[at])
   }
-
-  claim never panics
 
   // Nothing that they could take is refused, or passed over for something cheaper.
   claim every hung in @prizes.all {
@@ -154,15 +153,11 @@ pub fn Round.give(edit self, friend: Friend, order: Order) {
   claim @prizes == old @prizes and @ticks == old @ticks and @falls == old @falls
 
   // It's followed if it can be, by that friend alone, and shouting restores nobody's stamina.
+  spec was = old @team.climber(friend)
+  spec is_followed = old @can_order(friend, order) and was.order != order
+  claim @team.climber(friend) == if is_followed { Climber { ..was, order, ticks: 0 } } else { was }
   claim every other: Friend {
-    @team.climber(other)
-      == if other == friend
-          and old @can_order(friend, order)
-          and old @team.climber(friend).order != order {
-            Climber { ..old @team.climber(other), order, ticks: 0 }
-          } else {
-            old @team.climber(other)
-          }
+    other == friend or @team.climber(other) == old @team.climber(other)
   }
 
   if @can_order(friend, order) and @team.climber(friend).order != order {
@@ -196,6 +191,7 @@ pub fn Round.tick(edit self) {
     }
   }
 
+  // Each fall is counted once.
   claim @falls
     == old @falls + Friend.all.count(
       friend => @team.is_falling(friend) and not (old self).team.is_falling(friend)
@@ -237,6 +233,7 @@ fn Round.untie_prizes(edit self) {
   spec before = self
   var finished = List<Friend>()
   for turn, friend in Friend.all {
+    invariant every other in finished { before.team.climber(other).order is :grab }
     invariant @team == before.team and is_fairly_taken(before.prizes, @prizes, before.team)
     invariant every other: Friend { Int(other) >= turn or is_rewarded(before, other, @prizes) }
 
@@ -294,6 +291,4 @@ spec fn has_worked_a_tick(before: Team, after: Team, friend: Friend) -> Bool {
 pub proof fn nobody_is_past_the_top(round: Round, friend: Friend) {
   claim 0 <= round.team.tower.feet(friend)
     and round.team.tower.shoulders(friend) < round.pole.height
-
-  proof headroom.any_level_fits(round.team.tower, round.pole.height)
 }

@@ -62,6 +62,7 @@ fn rub_pole(edit team: Team, friend: Friend, reach: Int, rate: Size) {
   highest = min((shoulders + reach) / band_height, team.grease.bands.size - 1)
   spec before = team.grease
   for band in lowest..highest + 1 {
+    // Some has come off, or else there has been none to take.
     invariant team.grease.bands.sum() < before.bands.sum()
       or (team.grease.bands == before.bands
         and team.grease.on_shirt(friend) == before.on_shirt(friend)

@@ -12,6 +12,7 @@ pub fn Team.new(take grease: Grease) -> Team {
 
 pub fn Team.climber(self, friend: Friend) -> edit Climber { @climbers[Int(friend)] }
 
+// These two bound how long anyone has followed an order, so that the count can't overflow.
 pub spec fn Team.has_worked_at_most(self, ticks: Int) -> Bool {
   every friend: Friend { 0 <= @climber(friend).ticks <= ticks }
 }
@@ -73,8 +74,6 @@ pub proof fn cleaning_never_hurts(clean: Team, dirty: Team, friend: Friend) {
     friend,
     footing,
   )
-  prove clean.pole_percent(friend) >= dirty.pole_percent(friend) > 0
-  prove clean.hands_percent(friend) >= dirty.hands_percent(friend) > 0
   proof product_grows(
     friend.hug,
     (clean.pole_percent(friend), clean.hands_percent(friend), clean.climber(friend).hold(footing)),
@@ -85,9 +84,6 @@ pub proof fn cleaning_never_hurts(clean: Team, dirty: Team, friend: Friend) {
 proof fn product_grows(hug: Int, more: (Int, Int, Int), less: (Int, Int, Int)) {
   require hug >= 0, more.0 >= less.0 >= 0, more.1 >= less.1 >= 0, more.2 >= less.2 >= 0
   claim hug * more.0 * more.1 * more.2 >= hug * less.0 * less.1 * less.2
-
-  prove hug * more.0 >= hug * less.0 >= 0
-  prove hug * more.0 * more.1 >= hug * less.0 * less.1 >= 0
 }
 
 // How much of their own weight someone on the tower passes to the pole. Only bracing does that.
