@@ -32,6 +32,32 @@ test "each card shows the weight above, less what the pole carries for those who
   expect force(tab, "agus", "Load").0 == 52 - carried
 }
 
+test "a card shows tired legs, and how much less they bear" {
+  set_time_limit(2m)
+  tab = start_round()
+  stack_up(tab, ["Dewi", "Agus"])
+  tab.click("Rest, Agus")
+
+  // With his climb, Dewi has Agus on her for about 22 s. Her legs lose 0.72% a second, which leaves
+  // 89% of their strength, and her arms lose 0.8% in each of the 23 s that she has braced.
+  wait(20s)
+  tab.click("Pause")
+  expect meter(tab, "dewi", "Legs") == 84 and meter(tab, "dewi", "Arms") == 81
+  expect force(tab, "dewi", "Load") == (68, 110 * 89 / 100)
+  tab.click("Rest, Dewi")
+  expect force(tab, "dewi", "Load") == (68, 110 * 89 * 88 / 10_000)
+}
+
+test "someone on the tower's back is shown to need grip, and to weigh on the friend underneath" {
+  tab = start_round()
+  stack_up(tab, ["Bambang"])
+  tab.click("Climb, Ujang")
+  wait(1400ms)
+  tab.click("Pause")
+  expect text_of(tab, "#ujang small") == "44 kg, climbing"
+  expect force(tab, "ujang", "Grip").0 == 44 / 6 and force(tab, "bambang", "Load").0 == 44
+}
+
 test "a pause stops the clock, and an order that's given in it is followed afterward" {
   tab = start_round()
   wait(2500ms)
