@@ -34,34 +34,74 @@ best round on each pole is kept in the browser. A round that's under way isn't.
 ## The rules, and how they're checked
 
 The rules are in site/src/rules, in whole kilograms, centimeters and milligrams, with no chance in
-them. These are proved, for any orders at any time:
+them.
+
+### Proved, for any orders at any time
 
 - **Load.** The load on someone in the stack is the weight of everyone who stands above them or is
-  climbing over them, less what friction carries for each of those. Friction never carries more than
-  a climber's grip or their own weight. Someone who hangs from the pole alone weighs on nobody.
+  climbing over them, less what friction carries for each of those. Friction carries something just
+  for those who brace, and never more than their grip or their own weight. Someone who hangs from
+  the pole alone weighs on nobody.
 - **Weight passes down.** Each friend in the stack stands on the ground or on the shoulders
-  underneath, and passes down their weight and their load, less their own friction.
+  underneath, and passes down their weight and their load, less their own friction. That's all that
+  the one underneath bears, unless someone is on the tower's back.
 - **Slips.** In a tick of the round, someone starts to fall exactly when their load is more than
-  their strength, or the grip that they need is more than they have. Giving an order moves nobody by
-  itself.
+  their strength, or the grip that they need is more than they have. Nothing else starts a fall.
+  Each fall is counted once, goes all the way down, and costs some of whatever stamina is left.
+- **Strength and grip.** Everyone who's holding on above the ground needs some grip, and someone
+  who's hanging needs their whole weight. Full strength takes fresh legs and a brace. A full hug
+  takes fresh arms, and is loosened by wiping, grabbing or resting in the stack. Tiredness never
+  adds to strength or grip, and grease never adds to grip. On the ground or in the stack, resting
+  restores legs and arms at a higher rate than any other order.
+- **Orders.** An order that's allowed is taken up, by that friend alone. By itself it moves nobody,
+  no grease and no prize, and changes nobody's stamina.
+- **Movement.** Nobody is ever below the ground, or has their shoulders past the top of the pole.
+  While no swap is under way, nobody rises more than 4 cm in a tick, or drops more than 15.
 - **Grease.** What's on the pole, the shirts, the hands and the ground always adds up to what the
-  round began with, and none of those is negative. The four figures that are worked out for the page
-  add up too, and each is within a gram.
+  round began with, and none of those is negative. No part of the pole ever gets greasier, and no
+  shirt or hands hold more than they can. Someone's rubbing only cleans the pole within their arm's
+  length, to the nearest 20 cm band, and dirties nobody else. A wipe or a slide always takes some
+  off, if there's any at their shoulders and their shirt has room. The four figures that are worked
+  out for the page add up too, and each is within a gram.
 - **Prizes.** A prize that has been taken is never taken again, and never changes hands. Whoever
-  takes one is holding on, isn't slipping, and has its edge within an arm's length, measured from the
-  pole at the height of their shoulders.
-- **Records.** A pole's best winnings are never lost or lowered by entering another round.
+  takes one has been grabbing for as long as its knot takes, is holding on, isn't slipping, and has
+  its edge within an arm's length, measured from the pole at the height of their shoulders. Such a
+  grab does bring down the most valuable prize in reach, though another who finishes in the same
+  tick may be the one to get it.
+- **The end.** Once a round is over, its team, prizes and clock stay as they are.
+- **Records.** A pole's best winnings are never lost or lowered by entering another round. Greater
+  winnings become the record, and so does clearing the pole sooner.
+- **No crash in a round.** Starting one, giving an order and a tick never panic, and a tick always
+  ends.
 
-These are only tested:
+### Where the proofs stop
 
-- How grease, tiredness and orders set someone's strength, their grip and the grip that they need.
-- How people move, including that nobody leaps or climbs past the top.
-- That wiping and sliding do take grease off the right part of the pole, that it seeps onto hands,
-  and that a grab does win its prize.
+- They say what follows from someone's strength, grip and the grip that they need, and which way
+  those change. The amounts are only tested.
+- The claims about rubbing, resting and entering a record are about the functions that do those
+  things. That a tick rubs and tires each friend as it should, and that the page enters the right
+  score, is only tested.
+- The claims read heights and places through `Tower.feet`, `Tower.place` and `Tower.top`, and the
+  friends' and prizes' sizes from their tables, as the code does. Tests check them on examples.
+- A claim says nothing about a call that panics. That's ruled out for the three calls above, as long
+  as memory lasts, and no proof assumes that a function which it calls returns. It isn't ruled out
+  for the coach, the choice of who swaps, the ledger's figures, the records, the wording or the
+  drawing. Their sums and indexes are checked at run time.
+- Nothing is proved about the page's vars, views or storage.
+
+### Only tested
+
+- The amounts: how much strength, grip and stamina each order, load, coat of grease and fall gives
+  or takes, how fast people move, and how much grease comes off or seeps onto hands.
+- Which orders are allowed where, how a swap goes, and who is chosen for one. A swap can move those
+  above it at once, by the difference in the two friends' heights.
+- That half by value earns the second star, and which orders are striped as reckless.
 - That each pole can be cleared. The tests play all three by following the tips, which is enough on
   the first pole, and on the others if you're quick.
 - What the page shows. Tests read back the figures on the cards, the ledger and the results, and
   sample the canvas for the wiped pole, a climber, a prize, a bar and the photo.
+- That records outlast a reload, and that of two tabs' rounds the better is kept. A browser has no
+  lock on its storage, so a record can be lost if two tabs save within a few milliseconds.
 
 No test listens to the sound.
 
@@ -69,7 +109,7 @@ No test listens to the sound.
 
 | In site/src | |
 |-|-|
-| rules/ | The game, with no vars or views. Start at round.stet, and then team.stet for the forces |
+| rules/ | The game, with no vars or views. Start at round.stet, and then team.stet for the forces. headroom.stet is all proof |
 | art/ | Everything that's drawn on the canvas. Start at stage.stet |
 | views/ | The cards, the menu, the results and the help |
 | game.stet | The page's state, and its clock |
