@@ -31,6 +31,10 @@ test "a swap passes over the friend who is most like them, if the load would be 
   expect can_stand_in(team, :bambang, :butet)
   team.climber(:bambang).legs = 47_000
   expect team.strength(:bambang) == 148 and not can_stand_in(team, :bambang, :butet)
+  var braced = copy team
+  braced.climber(:bambang).begin(:brace)
+  braced.climber(:bambang).legs = 36_000
+  expect braced.strength(:bambang) == 150 and can_stand_in(braced, :bambang, :butet)
 
   // Without Dewi it's 68 kg, which Wayan can bear and Bambang now can't.
   team.tower.move(:dewi, :sprawled)

@@ -316,3 +316,16 @@ test "an order is reckless if it would bring anyone down at once" {
   expect round.is_reckless(:ujang, :climb) and round.is_reckless(:bambang, :down)
   expect not round.is_reckless(:ujang, :wipe) and not round.is_reckless(:ujang, :down)
 }
+
+test "a swap is reckless one kilogram past what the newcomer can bear, and not at it" {
+  var round = Round(:lane)
+  build(edit round, [:bambang, :wayan, :ujang])
+  round.give(:wayan, :rest)
+  round.give(:ujang, :rest)
+
+  // Bambang's load is 104 kg. Braced, these legs bear 104 and then 103.
+  round.team.climber(:dewi).legs = 93_000
+  expect not round.is_reckless(:dewi, :swap(:bambang))
+  round.team.climber(:dewi).legs = 92_000
+  expect round.is_reckless(:dewi, :swap(:bambang))
+}
