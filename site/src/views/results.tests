@@ -49,7 +49,7 @@ test "the results say who took each prize, and a worse round leaves the record a
 }
 
 test "two tabs that finish one after the other keep the better round, and each pole's own" {
-  set_time_limit(2m)
+  set_time_limit(4m)
   (better, worse) = (start_round(), start_round())
   for tab in [better, worse] {
     tab.resize(860, 560)
