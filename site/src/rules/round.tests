@@ -1,3 +1,4 @@
+import ./grease { shirt_capacity }
 import ./tower { Place }
 
 pub fn run(edit round: Round, seconds: Int) {
@@ -40,6 +41,27 @@ test "when weak legs buckle, those above lose their grip too, and the fall wipes
   expect not round.can_order(:dewi, :climb)
   run(edit round, 3)
   expect round.can_order(:dewi, :climb)
+}
+
+test "a fall wipes the pole even in a soaked shirt, and that grease ends up on the ground" {
+  // Wiping at two heights is more than one shirt can hold.
+  var round = Round(:final)
+  build(edit round, [:agus])
+  round.give(:agus, :wipe)
+  run(edit round, 15)
+  round.give(:agus, :down)
+  run(edit round, 1)
+  build(edit round, [:bambang, :agus])
+  round.give(:agus, :wipe)
+  run(edit round, 20)
+
+  round.give(:agus, :climb)
+  while not round.team.is_falling(:agus) { round.tick() }
+  before = copy round.team.grease
+  expect before.on_shirt(:agus) == shirt_capacity and before.ground == 0
+  run(edit round, 1)
+  wiped = before.bands.sum() - round.team.grease.bands.sum()
+  expect wiped > 0 and round.team.grease.ground == wiped
 }
 
 test "legs that are left under a load give way in the end" {
