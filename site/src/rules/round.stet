@@ -200,6 +200,11 @@ pub fn Round.tick(edit self) {
     every friend: Friend { motion.keeps_falling(old @team, @team, friend) }
   }
 
+  // Each failed attempt wipes a little more grease away.
+  claim if not old @is_over() {
+    every friend: Friend { rubbing.has_wiped_if_sliding(old @team, @team, friend) }
+  }
+
   claim if old motion.is_nobody_swapping(@team) {
     every friend: Friend { motion.is_no_leap(old @team, @team, friend) }
   }
@@ -261,6 +266,7 @@ fn work(edit team: Team) {
   claim never panics
   claim team.tower == old team.tower and flows_on(old team.grease, team.grease)
   claim every friend: Friend { has_worked_a_tick(old team, team, friend) }
+  claim every friend: Friend { rubbing.has_wiped_if_sliding(old team, team, friend) }
 
   spec before = team
   for turn, friend in Friend.all {
@@ -273,7 +279,12 @@ fn work(edit team: Team) {
       }
     }
 
+    invariant every other: Friend {
+      Int(other) >= turn or rubbing.has_wiped_if_sliding(before, team, other)
+    }
+
     prove Int(friend) == turn
+    prove team.climber(friend) == before.climber(friend)
     rubbing.rub(edit team, friend)
     (footing, load) = (team.footing(friend), team.load(friend))
     team.climber(friend).tire(friend, footing, load)

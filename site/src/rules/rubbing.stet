@@ -31,6 +31,8 @@ pub fn rub(edit team: Team, friend: Friend) {
     team.grease.bands.sum() < old team.grease.bands.sum()
   }
 
+  claim has_wiped_if_sliding(old team, team, friend)
+
   is_wiping = team.climber(friend).order is :wipe
   match team.tower.place(friend) {
     :ground if is_wiping => team.grease.scrub(friend)
@@ -42,6 +44,13 @@ pub fn rub(edit team: Team, friend: Friend) {
   }
 
   team.grease.seep(friend)
+}
+
+// Whoever slides down leaves the pole cleaner where they were, whatever state their shirt is in.
+pub spec fn has_wiped_if_sliding(before: Team, after: Team, friend: Friend) -> Bool {
+  height = before.tower.shoulders(friend)
+  before.tower.place(friend) is not :descending(_) | :falling(_)
+    or after.grease.on_pole(height) <= max(before.grease.on_pole(height) - 1, 0)
 }
 
 spec fn is_rubbing_hard(team: Team, friend: Friend) -> Bool {
