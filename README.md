@@ -28,8 +28,10 @@ pole, tips light up a good next move.
 
 Stack the heaviest first, and wipe before the weight comes on. When someone slips, those above are
 left hanging by their own grip, and whoever slides down takes grease with them, so the next attempt
-is easier. Winning anything earns a star, half by value earns two, and everything earns three. Your
-best round on each pole is kept in the browser. A round that's under way isn't.
+is easier. A soaked shirt can wipe no more, and what it scrapes off in a slide drops to the ground.
+
+Winning anything earns a star, half by value earns two, and everything earns three. Your best round
+on each pole is kept in the browser. A round that's under way isn't.
 
 ## The rules, and how they're checked
 
@@ -60,9 +62,10 @@ them.
 - **Grease.** What's on the pole, the shirts, the hands and the ground always adds up to what the
   round began with, and none of those is negative. No part of the pole ever gets greasier, and no
   shirt or hands hold more than they can. Someone's rubbing only cleans the pole within their arm's
-  length, to the nearest 20 cm band, and dirties nobody else. A wipe or a slide always takes some
-  off, if there's any at their shoulders and their shirt has room. The four figures that are worked
-  out for the page add up too, and each is within a gram.
+  length, to the nearest 20 cm band, and dirties nobody else. A wipe always takes some off, if
+  there's any at their shoulders and their shirt has room. Each tick of a fall or a slide does so
+  even in a soaked shirt. The four figures that are worked out for the page add up too, and each is
+  within a gram.
 - **Prizes.** A prize that has been taken is never taken again, and never changes hands. Whoever
   takes one has been grabbing for as long as its knot takes, is holding on, isn't slipping, and has
   its edge within an arm's length, measured from the pole at the height of their shoulders. Such a
@@ -79,8 +82,8 @@ them.
 - They say what follows from someone's strength, grip and the grip that they need, and which way
   those change. The amounts are only tested.
 - The claims about rubbing, resting and entering a record are about the functions that do those
-  things. That a tick rubs and tires each friend as it should, and that the page enters the right
-  score, is only tested.
+  things. Slides aside, that a tick rubs and tires each friend as it should, and that the page
+  enters the right score, is only tested.
 - The claims read heights and places through `Tower.feet`, `Tower.place` and `Tower.top`, and the
   friends' and prizes' sizes from their tables, as the code does. Tests check them on examples.
 - A claim says nothing about a call that panics. That's ruled out for the three calls above, as long

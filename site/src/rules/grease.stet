@@ -73,6 +73,21 @@ pub fn Grease.wipe(edit self, band: Int, friend: Friend, most: Milligrams) {
   @shirts[Int(friend)] += amount
 }
 
+// The same, except that what a soaked shirt can't take drops to the ground.
+pub fn Grease.scrape(edit self, band: Int, friend: Friend, most: Milligrams) {
+  require 0 <= band < @bands.size
+  claim @bands[band] == max(old @bands[band] - most, 0)
+  claim @ground == old @ground or @on_shirt(friend) == shirt_capacity
+  claim every other, amount in old @bands { other == band or @bands[other] == amount }
+  claim spares_others(old self, self, friend)
+
+  left = max(@bands[band] - most, 0)
+  @wipe(band, friend, most)
+  dropped = @bands[band] - left
+  @bands[band] = left
+  @ground += dropped
+}
+
 // Lets a little of the grease on a shirt work its way onto its wearer's hands.
 pub fn Grease.seep(edit self, friend: Friend) {
   claim @on_shirt(friend) + @on_hands(friend) == old (@on_shirt(friend) + @on_hands(friend))

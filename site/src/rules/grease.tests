@@ -13,6 +13,14 @@ test "a band gives no more than it has, and a soaked shirt takes no more" {
   expect grease.bands == [0, 80_500] and grease.on_shirt(:agus) == 320_000
 }
 
+test "scraping fills the shirt first, and drops the rest" {
+  var grease = Grease([400_000])
+  grease.scrape(0, :agus, 300_000)
+  expect grease.bands == [100_000] and grease.on_shirt(:agus) == 300_000 and grease.ground == 0
+  grease.scrape(0, :agus, 150_000)
+  expect grease.bands == [0] and grease.on_shirt(:agus) == 320_000 and grease.ground == 80_000
+}
+
 test "grease seeps from a shirt to the hands, until they're covered" {
   var grease = Grease([160_000])
   grease.wipe(0, :ujang, 160_000)

@@ -64,7 +64,8 @@ spec fn can_soak_up(team: Team, friend: Friend) -> Bool {
     and team.grease.on_shirt(friend) < shirt_capacity
 }
 
-// Rubs the pole from the chest up to `reach` above the shoulders.
+// Rubs the pole from the chest up to `reach` above the shoulders. A soaked shirt stops a wipe, but
+// not a slide.
 fn rub_pole(edit team: Team, friend: Friend, reach: Int, rate: Size) {
   shoulders = team.tower.shoulders(friend)
   lowest = max((shoulders - chest) / band_height, 0)
@@ -79,6 +80,15 @@ fn rub_pole(edit team: Team, friend: Friend, reach: Int, rate: Size) {
           or before.on_shirt(friend) == shirt_capacity
           or every done in lowest..band { before.bands[done] == 0 }))
 
-    team.grease.wipe(band, friend, (team.grease.bands[band] * rate).ceil_div(1000))
+    invariant if team.footing(friend) is :off and rate > 0 {
+      every done in lowest..band { team.grease.bands[done] <= max(before.bands[done] - 1, 0) }
+    }
+
+    most = (team.grease.bands[band] * rate).ceil_div(1000)
+    if team.footing(friend) is :off {
+      team.grease.scrape(band, friend, most)
+    } else {
+      team.grease.wipe(band, friend, most)
+    }
   }
 }

@@ -48,6 +48,16 @@ test "hanging rubs a little, and nothing else rubs the pole at all" {
   expect rubbed(:ground, :wipe).is_empty() and rubbed(:sprawled, :wipe).is_empty()
 }
 
+test "a soaked shirt stops a wipe and a hanger's rubbing, and drips nothing" {
+  var team = stacked_team([], 320_000)
+  team.grease.wipe(0, :agus, 320_000)
+  team.tower.move(:agus, :clinging(100))
+  team.climber(:agus).begin(each(Order.wipe, Order.brace))
+  before = copy team.grease
+  rub(edit team, :agus)
+  expect team.grease.bands == before.bands and team.grease.ground == 0
+}
+
 test "even the last milligram can be wiped off" {
   var team = stacked_team([:agus], 1)
   team.climber(:agus).begin(:wipe)
