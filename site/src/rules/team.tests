@@ -1,4 +1,5 @@
 import ./grease { Milligrams }
+import ./poles { Pole }
 
 // A team that's stacked and bracing, on a pole that has the same coat all the way up.
 pub fn stacked_team(stack: [Friend], coat: Milligrams) -> Team {
@@ -86,6 +87,13 @@ test "grip comes from the grease at the shoulders and in the band above, and fro
   higher.tower.move(:ujang, :clinging(19))
   expect higher.grip(:ujang) == 92
   expect stacked_team([:ujang], 2 * full_coat).grip(:ujang) == 18
+}
+
+test "the top of a pole that nobody has wiped is too slick to hang from" {
+  // Ujang's shoulders are in the last band from the first of these, and the second is his highest.
+  var team = Team(Pole.lane.grease())
+  team.tower.move(:ujang, :clinging(each(460, 465)))
+  expect team.grip(:ujang) == 18 and team.slip(:ujang) == :grip
 }
 
 test "resting in the stack loosens a grip enough to lose it" {
