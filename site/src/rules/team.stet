@@ -1,7 +1,7 @@
 // The team at one moment, and the forces on each of them. Forces are in kilograms.
 import ./climber { Climber, Footing }
 import ./friends { Friend, team_size }
-import ./grease { Grease, full_coat, hands_capacity }
+import ./grease { Grease, band_height, full_coat, hands_capacity }
 import ./tower { Tower }
 
 pub data Team { tower: Tower, climbers: [Climber; team_size], grease: Grease }
@@ -79,6 +79,20 @@ pub proof fn cleaning_never_hurts(clean: Team, dirty: Team, friend: Friend) {
     (clean.pole_percent(friend), clean.hands_percent(friend), clean.climber(friend).hold(footing)),
     (dirty.pole_percent(friend), dirty.hands_percent(friend), dirty.climber(friend).hold(footing)),
   )
+}
+
+// Height only matters through the grease: where the coat is even, no part of the pole is easier to
+// hold than another.
+pub proof fn an_even_coat_is_as_slick_anywhere(here: Team, there: Team, friend: Friend, coat: Int) {
+  require here.grease == there.grease and here.grease.bands.all(amount => amount == coat)
+  require here.climber(friend) == there.climber(friend)
+  require here.footing(friend) == there.footing(friend)
+  require here.tower.shoulders(friend) < here.grease.bands.size * band_height
+  require there.tower.shoulders(friend) < here.grease.bands.size * band_height
+
+  claim here.grip(friend) == there.grip(friend)
+
+  prove here.pole_percent(friend) == there.pole_percent(friend)
 }
 
 proof fn product_grows(hug: Int, more: (Int, Int, Int), less: (Int, Int, Int)) {
