@@ -53,8 +53,9 @@ them.
 - **Strength and grip.** Everyone who's holding on above the ground needs some grip, and someone
   who's hanging needs their whole weight. Full strength takes fresh legs and a brace. A full hug
   takes fresh arms, and is loosened by wiping, grabbing or resting in the stack. Tiredness never
-  adds to strength or grip, and grease never adds to grip. On the ground or in the stack, resting
-  restores legs and arms at a higher rate than any other order.
+  adds to strength or grip, and grease never adds to grip. An even coat gives the same grip at any
+  height, right to the top. On the ground or in the stack, resting restores legs and arms at a
+  higher rate than any other order.
 - **Orders.** An order that's allowed is taken up, by that friend alone. By itself it moves nobody,
   no grease and no prize, and changes nobody's stamina.
 - **Movement.** Nobody is ever below the ground, or has their shoulders past the top of the pole.

@@ -127,7 +127,7 @@ fn clean_pole(round: Round) -> Advice? {
   top = try team.tower.stack.last()
   if team.tower.stack.size == 1 { return none }
 
-  coat = team.grease.on_pole(team.tower.shoulders(top) + 20) * 100 / full_coat
+  coat = team.grease.just_above(team.tower.shoulders(top)) * 100 / full_coat
   has_room = team.grease.on_shirt(top) < shirt_capacity - 5000
   if team.climber(top).order is :wipe {
     if coat > 18 and has_room {

@@ -59,6 +59,11 @@ pub fn Grease.on_hands(self, friend: Friend) -> Milligrams { @hands[Int(friend)]
 // There's none above the top of the pole.
 pub fn Grease.on_pole(self, height: Int) -> Milligrams { @bands.get(height / band_height) else 0 }
 
+// The next band up, where the hands hold on. From the top band there's only that one to hold.
+pub fn Grease.just_above(self, height: Int) -> Milligrams {
+  @bands.get(height / band_height + 1) else @on_pole(height)
+}
+
 // Rubs up to `most` off one band and onto a shirt. A shirt that's soaked takes no more.
 pub fn Grease.wipe(edit self, band: Int, friend: Friend, most: Milligrams) {
   require 0 <= band < @bands.size

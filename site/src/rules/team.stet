@@ -47,8 +47,9 @@ pub fn Team.grip(self, friend: Friend) -> Int {
 // How much of a hug is left by the grease on the pole, and by that on the hands.
 fn Team.pole_percent(self, friend: Friend) -> Int {
   shoulders = @tower.shoulders(friend)
-  coat = (@grease.on_pole(shoulders) + @grease.on_pole(shoulders + 20)) / 2
-  100 - 80 * min(coat, full_coat) / full_coat
+  lower = min(@grease.on_pole(shoulders), full_coat)
+  upper = min(@grease.just_above(shoulders), full_coat)
+  100 - 80 * ((lower + upper) / 2) / full_coat
 }
 
 fn Team.hands_percent(self, friend: Friend) -> Int {
