@@ -240,6 +240,47 @@ test "when two untie the same prize in the same tick, one gets it and the other 
   expect round.prizes.rupiah_won() == 65_000
 }
 
+fn ticks_to_next_prize(edit round: Round) -> Int {
+  (start, won) = (round.ticks, round.prizes.won().size)
+  while round.prizes.won().size == won and not round.is_over() { round.tick() }
+  round.ticks - start
+}
+
+test "someone who's beaten to a prize has to untie the next one from the start" {
+  var round = Round(:lane)
+  for friend in [Friend.bambang, :butet, :agus] {
+    build(edit round, [friend])
+    round.give(friend, :wipe)
+    run(edit round, 5)
+    round.give(friend, :brace)
+  }
+
+  round.give(:ujang, :climb)
+  while round.prize_for(:ujang) != 2 { round.tick() }
+  round.give(:ujang, :grab)
+  round.tick()
+  round.give(:agus, :grab)
+  _ = ticks_to_next_prize(edit round)
+  expect takers(round) == [none, none, :ujang, none, none, none]
+
+  // Agus has spent 2 s on the kettle's knot, and the sandals' takes 1 s.
+  expect ticks_to_next_prize(edit round) == 21 and takers(round)[1] == :agus
+}
+
+test "a grabber who's lifted within reach of a better prize starts on its knot afresh" {
+  var round = Round(:lane)
+  build(edit round, [:bambang, :butet])
+  round.give(:butet, :wipe)
+  run(edit round, 5)
+  build(edit round, [:dewi])
+  round.give(:agus, :swap(:butet))
+  run(edit round, 2)
+  round.give(:dewi, :grab)
+  while round.prize_for(:dewi) == 1 { round.tick() }
+  expect round.prize_for(:dewi) == 2 and round.prizes.won().is_empty()
+  expect ticks_to_next_prize(edit round) == 41 and takers(round)[2] == :dewi
+}
+
 test "someone who slips as the knot comes undone doesn't get the prize" {
   var round = Round(:lane)
   build(edit round, [:bambang, :butet, :dewi])
