@@ -108,6 +108,11 @@ pub fn Round.prize_for(self, friend: Friend) -> Int? {
   }
 
   if not @team.tower.place(friend).is_holding_on() or @team.slip(friend) is not none { return none }
+  @knot_of(friend)
+}
+
+// The position of the prize whose knot they'd work at, if they were holding on firmly.
+fn Round.knot_of(self, friend: Friend) -> Int? {
   @prizes.best_for(friend, @team.tower.shoulders(friend))
 }
 
@@ -135,6 +140,15 @@ spec fn is_fairly_taken(before: Prizes, after: Prizes, team: Team) -> Bool {
         and can_take(team, friend, hung)
         and has_untied(team, friend, hung)
         and after.all[at] == Hung { ..hung, taker: friend })
+  }
+}
+
+// Each prize that has come down is the one whose knot its taker was working at.
+spec fn is_own_work(before: Round, after: Prizes) -> Bool {
+  every at, hung in before.prizes.all {
+    if hung.taker is none and after.all.get(at)?.taker is some(friend) {
+      before.knot_of(friend) == at
+    }
   }
 }
 
@@ -212,6 +226,14 @@ pub fn Round.tick(edit self) {
   claim if old @is_over() { self == old self } else { @ticks == old @ticks + 1 }
   claim if not old @is_over() {
     every friend: Friend { is_rewarded(old self, friend, @prizes) }
+  }
+
+  // Time spent on one knot never counts toward another.
+  claim is_own_work(old self, @prizes)
+  claim every friend: Friend {
+    if @team.climber(friend).order is :grab and @team.climber(friend).ticks > 0 {
+      @knot_of(friend) == old @knot_of(friend)
+    }
   }
 
   if @is_over() { return }
