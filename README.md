@@ -22,7 +22,7 @@ pole, tips light up a good next move.
 | Brace | Locks the knees and hugs the pole, which then takes some of the weight. It tires the arms |
 | Wipe | Rubs the pole's grease onto a shirt. On the ground, rubs the shirt and hands clean |
 | Rest | Recovers, with a looser grip. Someone who's hanging slides back to the shoulders |
-| Grab | Unties the most valuable prize in reach |
+| Grab | Unties the most valuable prize in reach, and starts afresh if that becomes another one |
 | Swap | Changes a tired friend in the tower for one from the ground |
 | Down | Slides to the ground. Anyone above has to hang on alone |
 
@@ -69,9 +69,9 @@ them.
   within a gram.
 - **Prizes.** A prize that has been taken is never taken again, and never changes hands. Whoever
   takes one has been grabbing for as long as its knot takes, is holding on, isn't slipping, and has
-  its edge within an arm's length, measured from the pole at the height of their shoulders. Such a
-  grab does bring down the most valuable prize in reach, though another who finishes in the same
-  tick may be the one to get it.
+  its edge within an arm's length, measured from the pole at the height of their shoulders. Time
+  spent on one knot never counts toward another. Such a grab does bring down the most valuable prize
+  in reach, though another who finishes in the same tick may be the one to get it.
 - **The end.** Once a round is over, its team, prizes and clock stay as they are.
 - **Records.** A pole's best winnings are never lost or lowered by entering another round. Greater
   winnings become the record, and so does clearing the pole sooner.

@@ -239,15 +239,21 @@ pub fn Round.tick(edit self) {
   if @is_over() { return }
 
   slipping = Friend.all.filter(friend => @team.slip(friend) is not none)
-  @untie_prizes()
+  knots = Friend.all.map(friend => @knot_of(friend))
+  @untie_prizes(knots)
   work(edit @team)
   motion.move_team(edit @team, slipping, @pole.height)
   @falls += slipping.size
   @ticks += 1
+  @start_on_new_knots(knots)
 }
 
-// Whoever is grabbing works at the best prize in their reach, and braces when there's none left.
-fn Round.untie_prizes(edit self) {
+// Whoever is grabbing works at the knot that they had when the tick began, and braces when there's
+// none left.
+fn Round.untie_prizes(edit self, knots: [Int?]) {
+  proved require knots.size == team_size
+  proved require every friend: Friend { knots[Int(friend)] == @knot_of(friend) }
+  claim is_own_work(old self, @prizes)
   claim every friend: Friend { is_rewarded(old self, friend, @prizes) }
   claim @team.tower == old @team.tower and @team.grease == old @team.grease
   claim every friend: Friend {
@@ -258,10 +264,9 @@ fn Round.untie_prizes(edit self) {
   }
 
   spec before = self
-  var finished = List<Friend>()
   for turn, friend in Friend.all {
-    invariant every other in finished { before.team.climber(other).order is :grab }
     invariant @team == before.team and is_fairly_taken(before.prizes, @prizes, before.team)
+    invariant is_own_work(before, @prizes)
     invariant every other: Friend { Int(other) >= turn or is_rewarded(before, other, @prizes) }
 
     prove Int(friend) == turn
@@ -270,16 +275,33 @@ fn Round.untie_prizes(edit self) {
     }
 
     climber = @team.climber(friend)
-    if climber.order is :grab and @prize_for(friend) is some(at) {
+    if climber.order is :grab and @prize_for(friend) is some(at) and knots[turn] == at {
       if climber.ticks < @prizes.all[at].prize.seconds * ticks_a_second { continue }
       @prizes.award(at, friend, @team.tower.shoulders(friend))
     }
-
-    if climber.order is :grab { finished.push(friend) }
   }
 
-  for friend in finished {
-    @team.climber(friend).begin(if @prize_for(friend) is none { :brace } else { :grab })
+  for friend in Friend.all {
+    if @team.climber(friend).order is :grab and @prize_for(friend) is none {
+      @team.climber(friend).begin(:brace)
+    }
+  }
+}
+
+// A grabber's knot changes when that prize comes down, or when a swap moves them.
+fn Round.start_on_new_knots(edit self, knots: [Int?]) {
+  require knots.size == team_size
+  claim self == Round { ..old self, team: Team { ..old @team, climbers: @team.climbers } }
+  claim every friend: Friend {
+    was = old @team.climber(friend)
+    is_new = was.order is :grab and @knot_of(friend) != knots[Int(friend)]
+    @team.climber(friend) == if is_new { Climber { ..was, ticks: 0 } } else { was }
+  }
+
+  for turn, friend in Friend.all {
+    if @team.climber(friend).order is :grab and @knot_of(friend) != knots[turn] {
+      @team.climber(friend).begin(:grab)
+    }
   }
 }
 

@@ -222,7 +222,7 @@ test "a grab that's interrupted has to start again, but one that's repeated does
   expect interrupted.prizes.won().size == 0 and round.prizes.won().size == 1
 }
 
-test "when two untie the same prize in the same tick, one gets it and the other gets the next" {
+test "when two untie the same prize in the same tick, one gets it and both start on the next" {
   var round = Round(:lane)
   build(edit round, [:bambang, :butet])
 
@@ -236,7 +236,9 @@ test "when two untie the same prize in the same tick, one gets it and the other 
   expect round.prize_for(:dewi) == 1 and round.prize_for(:wayan) == 1
   run(edit round, 1)
   round.tick()
-  expect takers(round) == [:dewi, :wayan, none, none, none, none]
+  expect takers(round) == [none, :wayan, none, none, none, none]
+  expect ticks_to_next_prize(edit round) == 21
+  expect takers(round) == [:wayan, :wayan, none, none, none, none]
   expect round.prizes.rupiah_won() == 65_000
 }
 
