@@ -122,6 +122,13 @@ test "Swap on a tired friend's card sends one helper, however often it's pressed
   expect is_on(tab, "Brace, Butet") and is_on(tab, "Brace, Agus") and is_on(tab, "Rest, Bambang")
 }
 
+test "Swap on a helper's card sends them to one friend, however often it's pressed" {
+  tab = start_round()
+  stack_up(tab, ["Bambang", "Agus"])
+  tab.double_click("Swap, Butet")
+  expect text_of(tab, "#butet small") == "76 kg, off to help Agus" and is_on(tab, "Swap, Butet")
+}
+
 test "Grab is only offered within reach, and the winnings add up what it brings down" {
   set_time_limit(2m)
   tab = start_round()

@@ -55,6 +55,21 @@ test "asking twice doesn't send a second friend" {
   expect call_for(round, :bambang, :swap) is none
 }
 
+test "asking a helper twice doesn't send them to someone else" {
+  var round = three_high()
+  round.give(:butet, :swap(:agus))
+  expect call_for(round, :butet, :swap) == (Friend.butet, Order.swap(:agus))
+}
+
+test "another helper can be sent as soon as the first one slips" {
+  var team = stacked_team([:bambang, :agus], full_coat)
+  team.climber(:butet).begin(:swap(:agus))
+  team.tower.move(:butet, :clinging(100))
+  expect substitute_for(team, :agus) is none and next_to_relieve(team) == :bambang
+  team.tower.move(:butet, :falling(100))
+  expect substitute_for(team, :agus) == :wayan and next_to_relieve(team) == :agus
+}
+
 test "there's no swap with nobody in the tower" {
   expect call_for(Round(:lane), :butet, :swap) is none
 }
