@@ -39,6 +39,20 @@ pub fn call_for(round: Round, friend: Friend, command: Command) -> (Friend, Orde
   if round.can_order(call.0, call.1) { call } else { none }
 }
 
+// A second press of a button gives the same order, which is ignored, or none at all.
+pub proof fn pressing_twice_is_pressing_once(round: Round, friend: Friend, command: Command) {
+  claim if call_for(round, friend, command) is some(first) {
+    call_for(after_order(round, first.0, first.1), friend, command) is none
+      or call_for(after_order(round, first.0, first.1), friend, command) == first
+  }
+}
+
+spec fn after_order(round: Round, friend: Friend, order: Order) -> Round {
+  var after = copy round
+  after.give(friend, order)
+  after
+}
+
 fn is_being_relieved(team: Team, tired: Friend) -> Bool {
   Friend.all.any(friend => team.climber(friend).order == :swap(tired))
 }
@@ -51,14 +65,24 @@ pub fn next_to_relieve(team: Team) -> Friend? {
 
 // Of those who are free, and strong enough if any are, it's the nearest in weight.
 pub fn substitute_for(team: Team, tired: Friend) -> Friend? {
+  // Nobody is refused help while a friend is free, unless someone can still get to them.
+  claim if result is none {
+    Friend.all.all(friend => not is_free(team, friend)) or any friend: Friend {
+      team.climber(friend).order == :swap(tired)
+        and team.tower.place(friend) is :ground | :stacked(_) | :clinging(_)
+    }
+  }
+
   if is_being_relieved(team, tired) { return none }
 
-  free = Friend.all.filter(
-    friend => team.footing(friend) is :ground and team.climber(friend).order is :rest | :wipe
-  )
+  free = Friend.all.filter(friend => is_free(team, friend))
   free.min_by(
     friend => (not can_stand_in(team, friend, tired), (friend.weight - tired.weight).abs())
   )
+}
+
+fn is_free(team: Team, friend: Friend) -> Bool {
+  team.footing(friend) is :ground and team.climber(friend).order is :rest | :wipe
 }
 
 pub fn can_stand_in(team: Team, friend: Friend, tired: Friend) -> Bool {
