@@ -57,7 +57,9 @@ them.
   height, right to the top. On the ground or in the stack, resting restores legs and arms at a
   higher rate than any other order.
 - **Orders.** An order that's allowed is taken up, by that friend alone. By itself it moves nobody,
-  no grease and no prize, and changes nobody's stamina.
+  no grease and no prize, and changes nobody's stamina. Pressing an order's button twice in the same
+  tick does no more than pressing it once. A helper is found for a tired friend whenever someone is
+  free and nobody is on the way.
 - **Movement.** Nobody is ever below the ground, or has their shoulders past the top of the pole.
   While no swap is under way, nobody rises more than 4 cm in a tick, or drops more than 15.
 - **Grease.** What's on the pole, the shirts, the hands and the ground always adds up to what the

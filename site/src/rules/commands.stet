@@ -15,7 +15,7 @@ pub table Command | title: Str | about: Str {
 }
 
 // Who has to do what, or none if the command can't be given now. A swap can be asked of either of
-// the two friends, and the other is chosen to suit.
+// the two friends, and the other is chosen to suit, unless a helper has already set off.
 pub fn call_for(round: Round, friend: Friend, command: Command) -> (Friend, Order)? {
   claim if result is some((who, order)) { round.can_order(who, order) }
 
@@ -24,6 +24,7 @@ pub fn call_for(round: Round, friend: Friend, command: Command) -> (Friend, Orde
     (order is :swap(_)) == (command is :swap) and (who == friend or order == :swap(friend))
   }
 
+  is_on_the_ground = round.team.footing(friend) is :ground
   call: (Friend, Order) = match command {
     :climb => (friend, :climb)
     :brace => (friend, :brace)
@@ -31,8 +32,9 @@ pub fn call_for(round: Round, friend: Friend, command: Command) -> (Friend, Orde
     :rest => (friend, :rest)
     :grab => (friend, :grab)
     :down => (friend, :down)
-    :swap if round.team.footing(friend) is :ground =>
-      (friend, :swap(try next_to_relieve(round.team)))
+    :swap if round.team.climber(friend).order is :swap(tired) and is_on_the_ground =>
+      (friend, :swap(tired))
+    :swap if is_on_the_ground => (friend, :swap(try next_to_relieve(round.team)))
     :swap => (try substitute_for(round.team, friend), :swap(friend))
   }
 
@@ -53,8 +55,11 @@ spec fn after_order(round: Round, friend: Friend, order: Order) -> Round {
   after
 }
 
+// A helper who has slipped or turned back keeps the order until they reach the ground.
 fn is_being_relieved(team: Team, tired: Friend) -> Bool {
-  Friend.all.any(friend => team.climber(friend).order == :swap(tired))
+  Friend.all.any(
+    friend => team.climber(friend).order == :swap(tired) and team.footing(friend) is not :off
+  )
 }
 
 // Whoever in the stack is nearest to slipping, and has nobody on the way to help.
