@@ -41,12 +41,16 @@ test "the selected friend's load is spelled out" {
   expect text_of(tab, ".sum") == "Bambang's load: 120 above − 13 on the pole = 107 kg"
 }
 
-test "a collapse is explained once, by whoever started it" {
-  tab = start_round()
+fn overload_dewi(tab: BrowserTab) {
   stack_up(tab, ["Dewi", "Agus"])
   tab.click("Rest, Agus")
   tab.click("Climb, Bambang")
   wait(2s)
+}
+
+test "a collapse is explained once, by whoever started it" {
+  tab = start_round()
+  overload_dewi(tab)
   expect tab.count(css(".toast")) == 1
   expect tab.has_text(css(".toast"), "Dewi's legs gave way under 154 kg. They could bear 107.")
 
@@ -54,6 +58,17 @@ test "a collapse is explained once, by whoever started it" {
   tab.click("Call it a day")
   tab.click("Take the photo")
   expect not tab.is_visible(css(".toast"))
+}
+
+test "the last round's collapse isn't explained in the next" {
+  tab = start_round()
+  overload_dewi(tab)
+  expect tab.count(css(".toast")) == 1
+  tab.click("Call it a day")
+  tab.click("Take the photo")
+  wait(1s)
+  tab.click("Try again")
+  expect tab.count(css(".toast")) == 0
 }
 
 test "the tip lights up the button that it names, until tips are switched off" {
