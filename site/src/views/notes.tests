@@ -71,6 +71,20 @@ test "the last round's collapse isn't explained in the next" {
   expect tab.count(css(".toast")) == 0
 }
 
+test "a new round shows just what the first did, however the last was left" {
+  tab = start_round()
+  first = tab.screen()
+  overload_dewi(tab)
+  for button in ["Select Ujang", "Tips", "Pause", "Call it a day", "Take the photo"] {
+    tab.click(button)
+  }
+
+  way_back = each("Try again", "Choose a pole")
+  tab.click(way_back)
+  if way_back == "Choose a pole" { tab.click("Start climbing") }
+  expect tab.screen() == first
+}
+
 test "the tip lights up the button that it names, until tips are switched off" {
   tab = start_round()
   expect text_of(tab, ".coach p") == "The heaviest go at the bottom. Tell Bambang to climb."
