@@ -74,6 +74,9 @@
   font-size: 0.85rem;
 }
 
+/* Each toast has an OK button, and there's no room for a second way to close it. */
+.toast [aria-label="Dismiss"] { display: none }
+
 /* A tooltip mustn't swallow a hurried click on the next card. */
 .floating-panel { pointer-events: none }
 

@@ -53,6 +53,7 @@ fn show(next: Screen, take fresh: Round) {
   @round_number += 1
   @history = []
   @is_paused = false
+  warn.stop()
 }
 
 pub fn show_menu(pole: Pole) { show(:menu, coach.warmed_up(pole)) }
@@ -122,7 +123,14 @@ fn tick() {
 fn explain_fall(before: Round) {
   if Friend.all.any(friend => before.team.is_falling(friend)) { return }
   reason = Friend.all.filter_map(friend => wording.slip(before.team, friend)).first() else return
-  if @round.falls > before.falls { toasts.show(reason, kind: :warning, duration: 6s) }
+  if @round.falls > before.falls { warn(reason) }
+}
+
+// Only a toast with a button can be taken away early, as it has to be when its round is replaced.
+action warn(reason: Text) {
+  overlap if running
+
+  _ = await toasts.show_with_button(reason, "OK", kind: :warning, duration: 6s)
 }
 
 task finish_round {

@@ -60,6 +60,14 @@ test "a collapse is explained once, by whoever started it" {
   expect not tab.is_visible(css(".toast"))
 }
 
+test "the explanation goes by itself, or by its one button" {
+  tab = start_round()
+  overload_dewi(tab)
+  expect tab.is_visible("OK") and not tab.is_visible("Dismiss")
+  if each(true, false) { tab.click("OK") } else { wait(6s) }
+  expect tab.count(css(".toast")) == 0
+}
+
 test "the last round's collapse isn't explained in the next" {
   tab = start_round()
   overload_dewi(tab)
