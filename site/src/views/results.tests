@@ -148,6 +148,7 @@ test "the round ends by itself when time runs out" {
   // There's a moment in which a late click does nothing.
   wait(2s)
   expect tab.is_disabled("Climb, Bambang") and tab.count(css(".results")) == 0
+  expect text_of(tab, ".coach p") == "That's the end of the round. Gather for the photo!"
   wait(2s)
   expect text_of(tab, ".story") == "3:00 of climbing, 0 tumbles, and 0 g of grease off the pole."
 }
