@@ -98,5 +98,5 @@ test "the tip lights up the button that it names, until tips are switched off" {
   expect text_of(tab, ".coach p") == "The heaviest go at the bottom. Tell Bambang to climb."
   expect tab.name_of(css(".advised")) == "Climb, Bambang"
   tab.click("Tips")
-  expect tab.count(css(".advised")) == 0
+  expect tab.count(css(".advised")) == 0 and text_of(tab, ".coach p").contains("on your own")
 }

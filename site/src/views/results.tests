@@ -13,6 +13,8 @@ test "following the tips wins everything, and the record outlasts a reload" {
   tab = start_round()
   tab.resize(860, 560)
   while tab.count(css(".results")) == 0 {
+    // The coach has something to say at every stage, for as long as tips are on.
+    expect tab.is_checked("Tips") and not text_of(tab, ".coach p").contains("on your own")
     if tab.count(css(".advised")) == 1 { tab.click(css(".advised")) }
     wait(1s)
   }
