@@ -6,7 +6,9 @@ import /site/src/wording
 pub view Coach() {
   <div class="coach">
     <p aria-live="polite">
-      if game.advice is some(advice) {
+      if game.round.is_over() {
+        "That's the end of the round. Gather for the photo!"
+      } else if game.advice is some(advice) {
         {advice.words}
       } else {
         "You're on your own. Wipe, stack, and watch the bars."
