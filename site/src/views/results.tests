@@ -120,6 +120,17 @@ test "the photo shows just what was won, and can be saved" {
   expect not is_tin_held_up(tab)
 }
 
+fn shirt_in_photo(tab: BrowserTab) -> (Int, Int, Int) { color_in_photo(tab, -38.0, 110.0) }
+
+test "the photo can't be saved while the flash washes it out" {
+  tab = start_round()
+  call_it_a_day(tab)
+  wait(1200ms)
+  (is_offered, in_flash) = (tab.is_enabled("Save photo"), shirt_in_photo(tab))
+  wait(2s)
+  expect in_flash.1 > shirt_in_photo(tab).1 + 50 and not is_offered
+}
+
 test "the clock waits for an answer, and a change of mind goes on with the round" {
   tab = start_round()
   tab.click("Call it a day")
