@@ -131,6 +131,25 @@ test "the photo can't be saved while the flash washes it out" {
   expect in_flash.1 > shirt_in_photo(tab).1 + 50 and not is_offered
 }
 
+test "in every frame that can be saved, the team is in place and the print is finished" {
+  set_time_limit(2m)
+  tab = start_round()
+  for _ in 0..2 {
+    call_it_a_day(tab)
+    var offered = List<((Int, Int, Int), (Int, Int, Int))>()
+    for _ in 0..15 {
+      border = color_in_photo(tab, -245.0, 200.0)
+      if tab.is_enabled("Save photo") { offered.push((border, shirt_in_photo(tab))) }
+      wait(200ms)
+    }
+
+    finished = ((0xff, 0xfa, 0xf0), shirt_in_photo(tab))
+    expect offered.size >= 5 and offered.all(colors => colors == finished)
+    tab.click("Try again")
+    wait(1s)
+  }
+}
+
 test "the clock waits for an answer, and a change of mind goes on with the round" {
   tab = start_round()
   tab.click("Call it a day")
