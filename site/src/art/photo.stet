@@ -11,6 +11,10 @@ import ./poses
 
 pub const shot = Shot { bottom: -125.0, height: 440.0, width: 500.0 }
 
+// In seconds from when the team begins to pose: when the flash goes off, and when it has faded.
+const flash_starts = 1.1
+pub const flash_ends = 1.6
+
 const lineup: [Friend; _] = [:wayan, :butet, :bambang, :ujang, :agus, :dewi]
 
 // These stand on the ground, since they're too big to hold up.
@@ -59,8 +63,7 @@ pub fn place_of(round: Round, prize: Prize, time: F64) -> Point {
 
 // The print's white border and its caption, which appear under the flash.
 pub fn draw_print(pen: Pen, camera: Camera, round: Round, seconds: F64) {
-  since_flash = seconds - 1.1
-  if since_flash < 0.0 { return }
+  if seconds < flash_starts { return }
 
   (left, width, height) = (-camera.side(), camera.side() * 2.0, camera.top() - camera.bottom)
   corner = at(left, camera.bottom)
@@ -72,5 +75,5 @@ pub fn draw_print(pen: Pen, camera: Camera, round: Round, seconds: F64) {
   pen.write(wording.verdict(round), at(0.0, camera.bottom + 45.0), 23.0, red)
   winnings = wording.rupiah(round.prizes.rupiah_won())
   pen.write("{round.pole.title}  ·  {winnings}", at(0.0, camera.bottom + 20.0), 13.0, ink)
-  pen.faded(0.8 - since_flash * 1.6, () => pen.box(corner, width, height, white))
+  pen.faded((flash_ends - seconds) * 1.6, () => pen.box(corner, width, height, white))
 }

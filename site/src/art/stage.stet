@@ -52,6 +52,10 @@ pub fn Stage.gather_for_photo(edit self) {
   }
 }
 
+pub fn Stage.is_photo_finished(self) -> Bool {
+  @posed_for is some(seconds) and seconds >= photo.flash_ends
+}
+
 pub fn Stage.advance(edit self, round: Round, seconds: F64) {
   @time += seconds
   @effects.advance(seconds)

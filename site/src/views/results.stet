@@ -35,7 +35,9 @@ pub view Results() {
     <div class="choices">
       <button on.click={game.start(@round.pole)}>"Try again"</button>
       <button on.click={game.show_menu(@round.pole)}>"Choose a pole"</button>
-      <button on.click={await scene.save_photo()}>"Save photo"</button>
+      <button disabled={not scene.is_photo_finished} on.click={await scene.save_photo()}>
+        "Save photo"
+      </button>
     </div>
   </div>
 }

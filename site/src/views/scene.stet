@@ -4,6 +4,9 @@ import /site/src/art/stage { Stage }
 import /site/src/game
 import /site/src/wording
 
+// Whether the canvas shows the finished photo, which is what would be saved.
+pub var is_photo_finished = false
+
 pub fn save_photo() {
   canvas = document.element("canvas#scene")
   picture = await canvas.blob("image/png") else return
@@ -38,6 +41,7 @@ pub view Scene() {
       catch_up()
       if game.is_running { @stage.advance(game.round, seconds) }
       @stage.draw(canvas, game.round, if game.screen is :playing { game.selected } else { none })
+      @is_photo_finished = @stage.is_photo_finished()
     }
   }
 
