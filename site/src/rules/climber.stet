@@ -41,7 +41,7 @@ pub fn Climber.hold(self, footing: Footing) -> Int {
   (45 + 55 * @arms / fresh) * share_of_hug(footing, @order) / 100
 }
 
-spec fn is_loose(footing: Footing, order: Order) -> Bool {
+pub spec fn is_loose(footing: Footing, order: Order) -> Bool {
   order is :wipe | :grab or (order is :rest and footing is :stack)
 }
 

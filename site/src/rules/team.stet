@@ -1,5 +1,5 @@
 // The team at one moment, and the forces on each of them. Forces are in kilograms.
-import ./climber { Climber, Footing }
+import ./climber { Climber, Footing, fresh, is_loose }
 import ./friends { Friend, team_size }
 import ./grease { Grease, band_height, full_coat, hands_capacity }
 import ./tower { Tower }
@@ -38,6 +38,10 @@ pub fn Team.is_falling(self, friend: Friend) -> Bool { @tower.place(friend) is :
 // hands.
 pub fn Team.grip(self, friend: Friend) -> Int {
   claim 0 < result <= friend.hug
+  claim if result == friend.hug {
+    @climber(friend).arms == fresh and not is_loose(@footing(friend), @climber(friend).order)
+  }
+
   claim never panics
 
   arms = @climber(friend).hold(@footing(friend))
@@ -173,7 +177,26 @@ pub fn Team.grip_needed(self, friend: Friend) -> Int {
   }
 }
 
-pub fn Team.strength(self, friend: Friend) -> Int { @climber(friend).strength(friend) }
+pub fn Team.strength(self, friend: Friend) -> Int {
+  claim (result >= friend.legs)
+    == (@climber(friend).order is :brace and @climber(friend).legs == fresh)
+
+  @climber(friend).strength(friend)
+}
+
+pub proof fn tired_legs_never_bear_more(rested: Team, tired: Team, friend: Friend) {
+  require rested.climber(friend).order == tired.climber(friend).order
+  require rested.climber(friend).legs >= tired.climber(friend).legs
+
+  claim rested.strength(friend) >= tired.strength(friend)
+
+  proof climber.fresh_and_braced_is_best(
+    rested.climber(friend),
+    tired.climber(friend),
+    friend,
+    :stack,
+  )
+}
 
 pub type Slip = legs | grip
 
