@@ -39,6 +39,14 @@ pub spec fn is_no_leap(before: Team, after: Team, friend: Friend) -> Bool {
   -15 <= after.tower.feet(friend) - before.tower.feet(friend) <= 4
 }
 
+// Moving never gives any stamina back.
+spec fn restores_nobody(before: Team, after: Team) -> Bool {
+  every friend: Friend {
+    after.climber(friend).legs <= before.climber(friend).legs
+      and after.climber(friend).arms <= before.climber(friend).arms
+  }
+}
+
 // Another's move can only change someone's place in the stack.
 spec fn is_left_alone(before: Team, after: Team, friend: Friend) -> Bool {
   after.climber(friend) == before.climber(friend)
@@ -56,6 +64,7 @@ pub fn move_team(edit team: Team, slipping: [Friend], pole_height: Int) {
   }
 
   claim team.grease == old team.grease and team.has_worked_no_longer_than(old team)
+  claim restores_nobody(old team, team)
   claim every friend: Friend {
     slipping.has(friend) or keeps_falling(old team, team, friend)
   }
@@ -100,6 +109,7 @@ fn advance(edit team: Team, friend: Friend, pole_height: Int) {
   }
 
   claim team.grease == old team.grease and team.has_worked_no_longer_than(old team)
+  claim restores_nobody(old team, team)
   claim keeps_falling(old team, team, friend)
   claim every other: Friend { other == friend or is_left_alone(old team, team, other) }
   claim if old team.climber(friend).order is not :swap(_) {

@@ -219,6 +219,11 @@ pub fn Round.tick(edit self) {
     every friend: Friend { rubbing.has_wiped_if_sliding(old @team, @team, friend) }
   }
 
+  // Nobody can hang for ever.
+  claim if not old @is_over() {
+    every friend: Friend { has_tired_if_hanging(old @team, @team, friend) }
+  }
+
   claim if old motion.is_nobody_swapping(@team) {
     every friend: Friend { motion.is_no_leap(old @team, @team, friend) }
   }
@@ -341,6 +346,12 @@ spec fn has_worked_a_tick(before: Team, after: Team, friend: Friend) -> Bool {
   now.order == was.order
     and now.ticks == was.ticks + 1
     and (not before.is_falling(friend) or (now.legs == was.legs and now.arms == was.arms))
+    and has_tired_if_hanging(before, after, friend)
+}
+
+spec fn has_tired_if_hanging(before: Team, after: Team, friend: Friend) -> Bool {
+  not before.tower.is_hanging(friend)
+    or after.climber(friend).arms <= max(before.climber(friend).arms - 1, 0)
 }
 
 pub proof fn nobody_is_past_the_top(round: Round, friend: Friend) {
