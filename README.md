@@ -51,11 +51,11 @@ them.
   their strength, or the grip that they need is more than they have. Nothing else starts a fall.
   Each fall is counted once, goes all the way down, and costs some of whatever stamina is left.
 - **Strength and grip.** Everyone who's holding on above the ground needs some grip, and someone
-  who's hanging needs their whole weight. Full strength takes fresh legs and a brace. A full hug
-  takes fresh arms, and is loosened by wiping, grabbing or resting in the stack. Tiredness never
-  adds to strength or grip, and grease never adds to grip. An even coat gives the same grip at any
-  height, right to the top. On the ground or in the stack, resting restores legs and arms at a
-  higher rate than any other order.
+  who's hanging needs their whole weight, and tires their arms in every tick. Full strength takes
+  fresh legs and a brace. A full hug takes fresh arms, and is loosened by wiping, grabbing or
+  resting in the stack. Tiredness never adds to strength or grip, and grease never adds to grip. An
+  even coat gives the same grip at any height, right to the top. On the ground or in the stack,
+  resting restores legs and arms at a higher rate than any other order.
 - **Orders.** An order that's allowed is taken up, by that friend alone. By itself it moves nobody,
   no grease and no prize, and changes nobody's stamina. Pressing an order's button twice in the same
   tick does no more than pressing it once. A helper is found for a tired friend whenever someone is
@@ -85,8 +85,9 @@ them.
 - They say what follows from someone's strength, grip and the grip that they need, and which way
   those change. The amounts are only tested.
 - The claims about rubbing, resting and entering a record are about the functions that do those
-  things. Slides aside, that a tick rubs and tires each friend as it should, and that the page
-  enters the right score, is only tested.
+  things. A tick is proved to wipe the pole and to tire those who hang. That it otherwise rubs,
+  tires and rests each friend as it should, and that the page enters the right score, is only
+  tested.
 - The claims read heights and places through `Tower.feet`, `Tower.place` and `Tower.top`, and the
   friends' and prizes' sizes from their tables, as the code does. Tests check them on examples.
 - A claim says nothing about a call that panics. That's ruled out for the three calls above, as long

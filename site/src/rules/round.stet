@@ -219,6 +219,11 @@ pub fn Round.tick(edit self) {
     every friend: Friend { rubbing.has_wiped_if_sliding(old @team, @team, friend) }
   }
 
+  // So does each wipe, while the shirt has room.
+  claim if not old @is_over() {
+    every friend: Friend { rubbing.has_wiped_if_able(old @team, @team, friend) }
+  }
+
   // Nobody can hang for ever.
   claim if not old @is_over() {
     every friend: Friend { has_tired_if_hanging(old @team, @team, friend) }
@@ -265,7 +270,7 @@ fn Round.untie_prizes(edit self, knots: [Int?]) {
     (was, now) = (old @team.climber(friend), @team.climber(friend))
     now.legs == was.legs
       and now.arms == was.arms
-      and (now.order == was.order or now.order is :brace)
+      and (now.order == was.order or (was.order is :grab and now.order is :brace))
   }
 
   spec before = self
@@ -316,6 +321,7 @@ fn work(edit team: Team) {
   claim team.tower == old team.tower and flows_on(old team.grease, team.grease)
   claim every friend: Friend { has_worked_a_tick(old team, team, friend) }
   claim every friend: Friend { rubbing.has_wiped_if_sliding(old team, team, friend) }
+  claim every friend: Friend { rubbing.has_wiped_if_able(old team, team, friend) }
 
   spec before = team
   for turn, friend in Friend.all {
@@ -331,6 +337,16 @@ fn work(edit team: Team) {
     invariant every other: Friend {
       Int(other) >= turn or rubbing.has_wiped_if_sliding(before, team, other)
     }
+
+    // Some has come off, or else those who are still to rub find things as they were.
+    invariant team.grease.bands.sum() < before.grease.bands.sum()
+      or (team.grease.bands == before.grease.bands and every other: Friend {
+        if Int(other) < turn {
+          rubbing.has_wiped_if_able(before, team, other)
+        } else {
+          team.grease.on_shirt(other) == before.grease.on_shirt(other)
+        }
+      })
 
     prove Int(friend) == turn
     prove team.climber(friend) == before.climber(friend)

@@ -27,10 +27,9 @@ pub fn rub(edit team: Team, friend: Friend) {
 
   // A wipe or a slide always takes some off, if there's any at the shoulders and the shirt has
   // room.
-  claim if old (is_rubbing_hard(team, friend) and can_soak_up(team, friend)) {
-    team.grease.bands.sum() < old team.grease.bands.sum()
-  }
-
+  claim has_wiped_if_able(old team, team, friend)
+  claim team.grease.bands == old team.grease.bands
+    or team.grease.bands.sum() < old team.grease.bands.sum()
   claim has_wiped_if_sliding(old team, team, friend)
 
   is_wiping = team.climber(friend).order is :wipe
@@ -51,6 +50,11 @@ pub spec fn has_wiped_if_sliding(before: Team, after: Team, friend: Friend) -> B
   height = before.tower.shoulders(friend)
   before.tower.place(friend) is not :descending(_) | :falling(_)
     or after.grease.on_pole(height) <= max(before.grease.on_pole(height) - 1, 0)
+}
+
+pub spec fn has_wiped_if_able(before: Team, after: Team, friend: Friend) -> Bool {
+  not (is_rubbing_hard(before, friend) and can_soak_up(before, friend))
+    or after.grease.bands.sum() < before.grease.bands.sum()
 }
 
 spec fn is_rubbing_hard(team: Team, friend: Friend) -> Bool {
