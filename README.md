@@ -10,6 +10,22 @@ It's written in Stet, whose pages are experimental. It has only been tried in Ch
     stet prove
     stet test           # the page's tests need Chromium
 
+## Open questions for the owner
+
+The spec doesn't settle these. Each says what the game does today, and the alternative.
+
+1. **Should a fall weigh on those below?** Someone who falls or slides passes the others without
+   touching them, and two who hang pass through each other. They could knock each other off.
+2. **Should stripes look further ahead?** They warn of a slip at once, and of a swap that's too heavy
+   for the helper's legs. Sending Bambang up a tower of Dewi and Agus isn't striped, and brings all
+   three down. Playing the order out first would warn of that, and make the game easier.
+3. **Should a swap take time?** It moves those above by up to 26 cm at once. It could be gradual.
+4. **Is reach from the tower's back fair?** It's measured from the pole, as it is in the stack, so
+   someone there leans across a friend to a prize on the far side. It could be shorter.
+5. **Should a round outlast a reload?** Its winnings are lost unless it had ended. It could be saved.
+6. **Do two tabs matter?** If both finish within a few milliseconds, one's record can be lost. Saving
+   every round under its own key would close that, and would change how records are stored.
+
 ## How to play
 
 Pick one of three poles, and give orders from the friends' cards. Or pick a friend with the keys
@@ -103,10 +119,12 @@ them.
 - Which orders are allowed where, how a swap goes, and who is chosen for one. A swap can move those
   above it at once, by the difference in the two friends' heights.
 - That half by value earns the second star, and which orders are striped as reckless.
-- That each pole can be cleared. The tests play all three by following the tips, which is enough on
-  the first pole, and on the others if you're quick.
+- That each pole can be cleared. The tests play all three by following the tips. That's enough on
+  the first pole. On the others it depends on your timing, and even a quick player can miss a prize.
+- That each tip has a button, whatever the player has done.
 - What the page shows. Tests read back the figures on the cards, the ledger and the results, and
   sample the canvas for the wiped pole, a climber, a prize, a bar and the photo.
+- That a new round shows nothing of the last, and that only the finished photo can be saved.
 - That records outlast a reload, and that of two tabs' rounds the better is kept. A browser has no
   lock on its storage, so a record can be lost if two tabs save within a few milliseconds.
 
