@@ -189,13 +189,6 @@ pub proof fn tired_legs_never_bear_more(rested: Team, tired: Team, friend: Frien
   require rested.climber(friend).legs >= tired.climber(friend).legs
 
   claim rested.strength(friend) >= tired.strength(friend)
-
-  proof climber.fresh_and_braced_is_best(
-    rested.climber(friend),
-    tired.climber(friend),
-    friend,
-    :stack,
-  )
 }
 
 pub type Slip = legs | grip
