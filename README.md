@@ -87,9 +87,9 @@ them.
   within a gram.
 - **Prizes.** A prize that has been taken is never taken again, and never changes hands. Whoever
   takes one has been grabbing for as long as its knot takes, is holding on, isn't slipping, and has
-  its edge within an arm's length, measured from the pole at the height of their shoulders. Time
-  spent on one knot never counts toward another. Such a grab does bring down the most valuable prize
-  in reach, though another who finishes in the same tick may be the one to get it.
+  its edge within an arm's length, measured from the pole at the height of their shoulders. Such a
+  grab does bring down the most valuable prize in reach, though another who finishes in the same
+  tick may be the one to get it. Time spent on one knot never counts toward another.
 - **The end.** Once a round is over, its team, prizes and clock stay as they are.
 - **Records.** A pole's best winnings are never lost or lowered by entering another round. Greater
   winnings become the record, and so does clearing the pole sooner.
@@ -104,6 +104,8 @@ them.
   things. A tick is proved to wipe the pole and to tire those who hang. That it otherwise rubs,
   tires and rests each friend as it should, and that the page enters the right score, is only
   tested.
+- That a grabber's time on a knot builds up is only tested. So are who counts as free to help, and
+  that Swap sends the helper who was found.
 - The claims read heights and places through `Tower.feet`, `Tower.place` and `Tower.top`, and the
   friends' and prizes' sizes from their tables, as the code does. Tests check them on examples.
 - A claim says nothing about a call that panics. That's ruled out for the three calls above, as long
