@@ -10,22 +10,6 @@ It's written in Stet, whose pages are experimental. It has only been tried in Ch
     stet prove
     stet test           # the page's tests need Chromium
 
-## Open questions for the owner
-
-The spec doesn't settle these. Each says what the game does today, and the alternative.
-
-1. **Should a fall weigh on those below?** Someone who falls or slides passes the others without
-   touching them, and two who hang pass through each other. They could knock each other off.
-2. **Should stripes look further ahead?** They warn of a slip at once, and of a swap that's too heavy
-   for the helper's legs. Sending Bambang up a tower of Dewi and Agus isn't striped, and brings all
-   three down. Playing the order out first would warn of that, and make the game easier.
-3. **Should a swap take time?** It moves those above by up to 26 cm at once. It could be gradual.
-4. **Is reach from the tower's back fair?** It's measured from the pole, as it is in the stack, so
-   someone there leans across a friend to a prize on the far side. It could be shorter.
-5. **Should a round outlast a reload?** Its winnings are lost unless it had ended. It could be saved.
-6. **Do two tabs matter?** If both finish within a few milliseconds, one's record can be lost. Saving
-   every round under its own key would close that, and would change how records are stored.
-
 ## How to play
 
 Pick one of three poles, and give orders from the friends' cards. Or pick a friend with the keys
@@ -41,13 +25,51 @@ pole, tips light up a good next move.
 | Grab | Unties the most valuable prize in reach, and starts afresh if that becomes another one |
 | Swap | Changes a tired friend in the tower for one from the ground |
 | Down | Slides to the ground. Anyone above has to hang on alone |
+| Anchor | From the ground, shores up the base and takes a share of their load |
 
 Stack the heaviest first, and wipe before the weight comes on. When someone slips, those above are
 left hanging by their own grip, and whoever slides down takes grease with them, so the next attempt
 is easier. A soaked shirt can wipe no more, and what it scrapes off in a slide drops to the ground.
 
 Winning anything earns a star, half by value earns two, and everything earns three. Your best round
-on each pole is kept in the browser. A round that's under way isn't.
+on each pole is kept in the browser.
+
+### Anchors
+
+- **Who can.** Anyone on the ground, while the tower has a base. There are two at most, counting any
+  on their way. They take the same run-up as for Climb, and bear nothing until they arrive.
+- **Sharing.** What the base would have borne alone is divided among the base and the anchors, in
+  proportion to what their legs can bear when fresh and braced. An anchor's share is rounded down,
+  and the base takes the rest. Nobody higher up is affected. Anchors add no height, need no grip,
+  pass nothing to the pole, and neither wipe it nor clean themselves.
+- **Tiring and slipping.** An anchor is as strong as a braced base, and their legs and arms tire as
+  fast. They slip when their share is more than their strength. It's a fall like any other, so it's
+  counted, bruises them and scrapes the pole. The load is then divided afresh.
+- **Leaving.** Climb, Wipe, Rest or Swap on their own card takes an anchor out at once, and is
+  striped if someone would slip for it. When a tick ends with no base, the anchors and any on their
+  way go back to resting.
+- **Swaps.** Anchors stay through a swap, and a tired friend's Swap never picks one, or someone on
+  the way to be one. Its helper and its stripes go by the shares as they'd be afterward, when any
+  anchor who's on the way will have arrived. It avoids a helper with whom the base or an anchor
+  would slip, and for the base it prefers one who leaves each share within 80% of that friend's
+  strength.
+- **Tips.** When the base's load reaches 80% of their strength, Anchor comes before any other tip,
+  for a friend on the ground who is fit and has no room on the tower. Fit means what it does for a
+  swap: clean hands, and legs and arms at 90%. The tips rest an anchor who is close to slipping or
+  could join the tower, but only if that leaves the others under 80%.
+
+### Limits
+
+- **A fall weighs on nobody.** Someone who falls or slides passes the others without touching them,
+  and two who hang pass through each other.
+- **An order with no stripes can still end in a fall.** Stripes warn of a slip at once, and of a swap
+  that's too heavy for the helper's legs or for those who share the base's load with an anchor.
+  Sending Bambang up a tower of Dewi and Agus isn't striped, and brings all three down.
+- **A swap takes no time** once the helper is there. It moves those above by up to 26 cm at once.
+- **Reach is measured from the pole,** on the tower's back as in the stack, so someone there can lean
+  across a friend to a prize on the far side.
+- **A round doesn't outlast a reload.** Its winnings are lost unless it had ended.
+- **Two tabs can lose a record,** if both finish within a few milliseconds.
 
 ## The rules, and how they're checked
 
