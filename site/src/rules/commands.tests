@@ -1,4 +1,6 @@
+import random
 import ./grease { full_coat }
+import ./poles { Pole }
 import ./round { build }
 import ./team { stacked_team }
 
@@ -103,4 +105,42 @@ test "every other button gives the order that it names, if that can be given" {
   }
 
   expect call_for(round, :ujang, :brace) is none
+}
+
+// Every figure that a card shows, with who each button would send and whether it's striped.
+fn figures(round: Round, buttons: [Command]) -> List<Int> {
+  team = round.team
+  var all: List<Int> = [round.falls, round.prizes.rupiah_won(), team.grease.bands.sum()]
+  for friend in Friend.all {
+    all.extend([team.tower.feet(friend), team.climber(friend).legs, team.climber(friend).arms])
+    all.extend([team.load(friend), team.strength(friend), team.grip(friend)])
+    all.extend([team.grip_needed(friend), team.grease.on_shirt(friend)])
+    for button in buttons {
+      (who, order) = call_for(round, friend, button) else continue
+      all.extend([Int(button), Int(who), if round.is_reckless(who, order) { 1 } else { 0 }])
+    }
+  }
+
+  all
+}
+
+// Presses buttons at random for a whole round, and boils down all that happened to one number.
+fn fingerprint(pole: Pole, seed: u64) -> Int {
+  buttons: List<Command> = [:climb, :brace, :wipe, :rest, :grab, :swap, :down]
+  var round = Round(pole), dice = random.new(seed), digest = 0
+  while not round.is_over() {
+    if round.team.tower.stack.is_empty() { build(edit round, [:bambang, :butet, :wayan]) }
+    (friend, button) = (Friend.all[dice.below(6)], buttons[dice.below(7)])
+    if call_for(round, friend, button) is some((who, order)) { round.give(who, order) }
+    for _ in 0..=dice.below(20) { round.tick() }
+    for figure in figures(round, buttons) { digest = (digest * 31 + figure) % 1_000_000_007 }
+  }
+
+  digest
+}
+
+// These numbers were recorded before the game had anchors.
+test "orders with no Anchor among them give the same rounds as they always have" {
+  expect Pole.all.map(pole => fingerprint(pole, 1)) == [114_999_015, 559_874_283, 140_028_543]
+  expect Pole.all.map(pole => fingerprint(pole, 2)) == [124_805_072, 91_852_225, 385_872_239]
 }
