@@ -16,6 +16,7 @@ pub fn activity(round: Round, friend: Friend) -> Text {
     (:sprawled, _) => "seeing stars"
     (:descending(_), _) | (_, :down) => "coming down"
     (_, :swap(tired)) => "off to help {tired.title}"
+    (_, :anchor) => if team.footing(friend) is :anchor { "anchoring" } else { "off to anchor" }
     (:ground, :wipe) => "cleaning up"
     (_, :rest) if team.tower.is_hanging(friend) => "sliding back"
     (_, :brace) if team.tower.is_hanging(friend) => "hanging on"

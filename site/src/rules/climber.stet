@@ -3,18 +3,21 @@ import ./friends { Friend }
 
 pub const ticks_a_second = 20
 
-pub type Order = climb | brace | wipe | rest | grab | swap(tired: Friend) | down
+pub type Order = climb | brace | wipe | rest | grab | swap(tired: Friend) | down | anchor
 
 // What's under someone's feet. `off` is for anyone who's sliding down, or lying where they fell.
-pub type Footing = ground | stack | back | hanging | off
+// `anchor` is for someone who's shoring up the base, and not for one who's still on the way.
+pub type Footing = ground | anchor | stack | back | hanging | off
 
 pub const fresh = 100_000
 pub type Stamina = Int where 0 <= it <= fresh
 
-// `ticks` is how long they've been following this order.
+// `ticks` is how long they've been following this order, and `has_arrived` is set once an order to
+// anchor has brought them to the pole.
 pub data Climber {
   order: Order = :rest,
   ticks: Int = 0,
+  has_arrived: Bool = false,
   legs: Stamina = fresh,
   arms: Stamina = fresh,
 }
@@ -22,14 +25,16 @@ pub data Climber {
 pub fn Climber.begin(edit self, order: Order) {
   @order = order
   @ticks = 0
+  @has_arrived = false
 }
 
-// The load that their legs can bear. Bracing locks the knees, and tired legs bear far less.
+// The load that their legs can bear. Bracing or anchoring locks the knees, and tired legs bear far
+// less.
 pub fn Climber.strength(self, friend: Friend) -> Int {
   claim 0 < result <= friend.legs
-  claim (result == friend.legs) == (@order is :brace and @legs == fresh)
+  claim (result == friend.legs) == (@order is :brace | :anchor and @legs == fresh)
 
-  stance = if @order is :brace { 100 } else { 88 }
+  stance = if @order is :brace | :anchor { 100 } else { 88 }
   friend.legs * (35 + 65 * @legs / fresh) * stance / 10_000
 }
 
@@ -83,21 +88,21 @@ table legs_change(footing: Footing, order: Order) -> Int {
   :ground           | :rest => 220
   :ground           | _     => 90
   :stack            | :rest => 60
-  :stack            | _     => 25
+  :stack or :anchor | _     => 25
   :back or :hanging | _     => -20
   _                 | _     => 0
 }
 
 table arms_change(footing: Footing, order: Order) -> Int {
-  :ground  | :rest          => 260
-  :ground  | _              => 100
-  :stack   | :rest          => 200
-  :stack   | :wipe or :grab => -60
-  :stack   | _              => -40
-  :back    | :rest          => 60
-  :back    | _              => -60
-  :hanging | _              => -140
-  :off     | _              => 0
+  :ground           | :rest          => 260
+  :ground           | _              => 100
+  :stack            | :rest          => 200
+  :stack            | :wipe or :grab => -60
+  :stack or :anchor | _              => -40
+  :back             | :rest          => 60
+  :back             | _              => -60
+  :hanging          | _              => -140
+  :off              | _              => 0
 }
 
 // A rest is worth its looser grip: in the stack or on the ground, nothing else restores as much.
@@ -107,6 +112,14 @@ claim every order: Order {
       or (legs_change(footing, :rest) > max(legs_change(footing, order), 0)
         and arms_change(footing, :rest) > max(arms_change(footing, order), 0))
   }
+}
+
+// An anchor is as strong as someone who braces in the stack, and tires just as they would.
+pub proof fn anchoring_is_like_bracing(climber: Climber, friend: Friend) {
+  claim Climber { ..climber, order: :anchor }.strength(friend)
+    == Climber { ..climber, order: :brace }.strength(friend)
+  claim legs_change(:anchor, :anchor) == legs_change(:stack, :brace)
+  claim arms_change(:anchor, :anchor) == arms_change(:stack, :brace)
 }
 
 // A fall knocks the wind out of anyone.

@@ -20,7 +20,7 @@ pub fn between(before: Round, after: Round) -> List<Event> {
 fn change_of_place(before: Round, after: Round, friend: Friend) -> Event? {
   match (before.team.tower.place(friend), after.team.tower.place(friend)) {
     (:falling(_), :sprawled) => :landed(friend)
-    (:stacked(_) | :clinging(_), :falling(_)) => :slipped(friend)
+    (:ground | :stacked(_) | :clinging(_), :falling(_)) => :slipped(friend)
     (:clinging(_), :stacked(level)) => :stood(friend, level)
     else => none
   }

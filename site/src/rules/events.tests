@@ -1,4 +1,4 @@
-import ./round { build }
+import ./round { anchored_by, build, set_legs }
 
 test "a collapse is told from the first slip to the last landing" {
   var round = Round(:lane), events = List<Event>()
@@ -25,4 +25,12 @@ test "each prize is announced once, with its taker" {
   }
 
   expect events == [:took(:dewi, :sandals), :took(:dewi, :crackers)]
+}
+
+test "an anchor's slip is announced like any other" {
+  var round = anchored_by([:dewi])
+  set_legs(edit round, :dewi, 0)
+  before = copy round
+  round.tick()
+  expect between(before, round) == [:slipped(:dewi)]
 }

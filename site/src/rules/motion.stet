@@ -97,6 +97,13 @@ pub fn move_team(edit team: Team, slipping: [Friend], pole_height: Int) {
   }
 
   for friend in slipping { team.tower.move(friend, :falling(team.tower.feet(friend))) }
+  if team.tower.base() is none { dismiss_anchors(edit team) }
+}
+
+fn dismiss_anchors(edit team: Team) {
+  for friend in Friend.all {
+    if team.is_told_to_anchor(friend) { team.climber(friend).begin(:rest) }
+  }
 }
 
 fn advance(edit team: Team, friend: Friend, pole_height: Int) {
@@ -125,6 +132,9 @@ fn advance(edit team: Team, friend: Friend, pole_height: Int) {
   feet = team.tower.feet(friend)
   highest = ceiling(friend, pole_height)
   match team.tower.place(friend) {
+    :ground if order is :anchor => if ticks >= run_up_ticks {
+      team.climber(friend).has_arrived = true
+    }
     :ground => if order is :climb | :swap(_) and ticks >= run_up_ticks {
       team.tower.move(friend, :clinging(0))
     }

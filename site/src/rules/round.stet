@@ -12,6 +12,9 @@ import ./tower { max_height }
 
 const most_grease = max_height / band_height * full_coat
 
+// This counts any who are on their way.
+const most_anchors = 2
+
 pub type Round {
   pub readonly pole: Pole,
   pub readonly team: Team,
@@ -25,6 +28,8 @@ pub type Round {
   claim 0 <= @ticks <= @pole.seconds * ticks_a_second and 0 <= @falls <= @ticks * team_size
   claim @team.has_worked_at_most(@ticks)
   claim @team.grease.total <= most_grease
+  // There are never more than two anchors, and none without a base.
+  claim @team.count_told_to_anchor() <= if @team.tower.stack.is_empty() { 0 } else { 2 }
   // These hold for whatever can be done to a round, including anything that's added later.
   claim every method {
     @pole == old @pole and flows_on(old @team.grease, @team.grease)
@@ -73,16 +78,18 @@ pub fn Round.can_order(self, friend: Friend, order: Order) -> Bool {
   tower = @team.tower
   match @team.footing(friend) {
     :off => false
-    :ground => match order {
+    :ground | :anchor => match order {
       :climb | :wipe | :rest => true
       :swap(tired) => tower.place(tired) is :stacked(_)
+      :anchor => tower.base() is not none
+        and (@team.is_told_to_anchor(friend) or @team.count_told_to_anchor() < most_anchors)
       :brace | :grab | :down => false
     }
     :stack | :back | :hanging => match order {
       :climb => @has_room_to_climb(friend)
       :brace | :wipe | :rest | :down => true
       :grab => @prize_for(friend) is not none
-      :swap(_) => false
+      :swap(_) | :anchor => false
     }
   }
 }
@@ -169,7 +176,8 @@ pub fn Round.give(edit self, friend: Friend, order: Order) {
   // It's followed if it can be, by that friend alone, and shouting restores nobody's stamina.
   spec was = old @team.climber(friend)
   spec is_followed = old @can_order(friend, order) and was.order != order
-  claim @team.climber(friend) == if is_followed { Climber { ..was, order, ticks: 0 } } else { was }
+  claim @team.climber(friend)
+    == if is_followed { Climber { ..was, order, ticks: 0, has_arrived: false } } else { was }
   claim every other: Friend {
     other == friend or @team.climber(other) == old @team.climber(other)
   }
@@ -305,7 +313,8 @@ fn Round.start_on_new_knots(edit self, knots: [Int?]) {
   claim every friend: Friend {
     was = old @team.climber(friend)
     is_new = was.order is :grab and @knot_of(friend) != knots[Int(friend)]
-    @team.climber(friend) == if is_new { Climber { ..was, ticks: 0 } } else { was }
+    @team.climber(friend)
+      == if is_new { Climber { ..was, ticks: 0, has_arrived: false } } else { was }
   }
 
   for turn, friend in Friend.all {

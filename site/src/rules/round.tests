@@ -394,3 +394,166 @@ test "a swap is reckless one kilogram past what the newcomer can bear, and not a
   round.team.climber(:dewi).legs = 92_000
   expect round.is_reckless(:dewi, :swap(:bambang))
 }
+
+// Bambang braces under Butet and Agus, who have wiped and are resting, so he bears 144 kg.
+pub fn loaded_base() -> Round {
+  var round = Round(:lane)
+  build(edit round, [:bambang])
+  for friend in [Friend.butet, :agus] {
+    build(edit round, [friend])
+    round.give(friend, :wipe)
+    run(edit round, 5)
+    round.give(friend, :rest)
+  }
+
+  round
+}
+
+// The same, a second after these friends were told to anchor.
+pub fn anchored_by(anchors: [Friend]) -> Round {
+  var round = loaded_base()
+  for friend in anchors { round.give(friend, :anchor) }
+  run(edit round, 1)
+  round
+}
+
+pub fn set_legs(edit round: Round, friend: Friend, legs: Int) {
+  round.team.climber(friend).legs = legs
+}
+
+// From Bambang to Ujang.
+pub fn loads(round: Round) -> List<Int> { Friend.all.map(friend => round.team.load(friend)) }
+
+test "an anchor bears nothing for as long as a climber's run-up, and then a share by their legs" {
+  var round = loaded_base()
+  round.give(:wayan, :anchor)
+  var climbing = loaded_base()
+  climbing.give(:wayan, :climb)
+  while climbing.team.footing(:wayan) is :ground {
+    expect loads(round) == [144, 68, 0, 0, 0, 0]
+    round.tick()
+    climbing.tick()
+  }
+
+  expect loads(round) == [93, 68, 0, 51, 0, 0] and round.team.climber(:wayan).ticks == 14
+  expect round.team.tower.top() == 142 + 134 + 146 and round.team.grip_needed(:wayan) == 0
+}
+
+test "a base gets no relief from an anchor until the tick after they arrive" {
+  var alone = Round(:lane)
+  build(edit alone, [:butet, :agus])
+  var helped = copy alone
+  helped.give(:bambang, :anchor)
+  while helped.team.footing(:bambang) is :ground {
+    alone.tick()
+    helped.tick()
+  }
+
+  expect helped.team.climber(:butet) == alone.team.climber(:butet)
+}
+
+test "a second anchor shares too, and a third is refused even while the second is on the way" {
+  var round = anchored_by([:wayan])
+  round.give(:ujang, :anchor)
+  expect not round.can_order(:dewi, :anchor) and round.can_order(:ujang, :anchor)
+  round.give(:dewi, :anchor)
+  run(edit round, 1)
+  expect loads(round) == [80, 68, 0, 43, 0, 21]
+  round.give(:ujang, :rest)
+  expect round.can_order(:dewi, :anchor)
+}
+
+test "only someone on the ground can anchor, and only for a base" {
+  var round = Round(:lane)
+  expect Friend.all.all(friend => not round.can_order(friend, :anchor))
+  build(edit round, [:bambang])
+  expect Friend.all.filter(friend => not round.can_order(friend, :anchor)) == [:bambang]
+  round.give(:wayan, :anchor)
+  run(edit round, 1)
+  expect round.team.footing(:wayan) == :anchor and round.team.load(:wayan) == 0
+  expect allowed(round, :wayan) == [:climb, :wipe, :rest]
+    and round.can_order(:wayan, :swap(:bambang))
+  before = copy round
+  round.give(:wayan, :anchor)
+  expect round == before
+}
+
+test "an anchor tires as a braced base does, and spares the base's legs" {
+  var round = anchored_by([:wayan])
+  before = copy round.team
+  run(edit round, 1)
+
+  // Wayan has 51 kg on legs for 145, and Bambang has 93 kg on legs for 260.
+  for friend in [Friend.wayan, :bambang] {
+    expect round.team.climber(friend).legs - before.climber(friend).legs == 20 * (25 - 35)
+    expect round.team.climber(friend).arms - before.climber(friend).arms == 20 * -40
+  }
+}
+
+test "an anchor neither wipes the pole nor gets any cleaner" {
+  var round = anchored_by([:wayan])
+  round.team.grease.wipe(3, :wayan, 20_000)
+  before = copy round.team.grease
+  run(edit round, 5)
+  after = round.team.grease
+  expect after.bands == before.bands and after.ground == before.ground
+  expect after.on_shirt(:wayan) + after.on_hands(:wayan) == 20_000
+}
+
+test "an anchor falls one kilogram past their strength, and the base takes it all again" {
+  var round = anchored_by([:dewi])
+  round.team.climber(:dewi).legs = 7000
+  expect loads(round) == [102, 68, 0, 0, 42, 0] and round.team.strength(:dewi) == 42
+  round.tick()
+  expect round.falls == 0
+  round.team.climber(:dewi).legs = 5000
+  expect round.team.strength(:dewi) == 41
+  round.tick()
+  expect round.team.is_falling(:dewi) and loads(round) == [144, 68, 0, 0, 0, 0]
+  run(edit round, 1)
+  expect round.team.tower.place(:dewi) == :sprawled and round.team.climber(:dewi).legs == 0
+  expect round.falls == 1 and round.team.tower.stack == [:bambang, :butet, :agus]
+}
+
+test "when one anchor falls, the other follows only if their new share is too much" {
+  // With Ujang on the tower's back there's 188 kg to share. Dewi's 40 kg is too much for her, and
+  // Wayan's share then goes from 52 kg to 67.
+  (legs, strength, falls) = each((19_500, 68, 1), (17_500, 66, 2))
+  var round = anchored_by([:wayan, :dewi])
+  round.team.tower.move(:ujang, :clinging(100))
+  round.team.climber(:dewi).legs = 0
+  round.team.climber(:wayan).legs = legs
+  round.tick()
+  expect round.falls == 1 and loads(round) == [121, 68, 0, 67, 0, 0]
+  expect round.team.strength(:wayan) == strength
+  run(edit round, 1)
+  expect round.falls == falls and round.team.tower.stack == [:bambang, :butet, :agus]
+}
+
+test "any other order takes an anchor out at once, and coming back takes another run-up" {
+  var round = anchored_by([:wayan])
+  round.give(:wayan, each(Order.climb, Order.wipe, Order.rest, Order.swap(:agus)))
+  expect loads(round) == [144, 68, 0, 0, 0, 0]
+  round.give(:wayan, :anchor)
+  round.tick()
+  expect loads(round) == [144, 68, 0, 0, 0, 0]
+}
+
+test "when the base comes down, the anchors and any on their way go back to resting" {
+  var round = anchored_by([:wayan])
+  round.give(:ujang, :anchor)
+  round.give(:bambang, :down)
+  round.tick()
+  expect round.team.climber(:wayan).order == :rest and round.team.climber(:ujang).order == :rest
+  run(edit round, 2)
+  expect round.falls == 2 and round.team.footing(:wayan) == :ground
+  expect round.team.tower.place(:butet) == :sprawled and round.team.tower.place(:agus) == :sprawled
+}
+
+test "when the base's legs give way, an anchor who could bear their share doesn't fall" {
+  var round = anchored_by([:wayan])
+  round.team.climber(:bambang).legs = 0
+  round.tick()
+  expect round.team.is_falling(:bambang) and round.falls == 1
+  expect round.team.footing(:wayan) == :ground and round.team.climber(:wayan).order == :rest
+}

@@ -25,7 +25,11 @@ pub spec fn Team.has_worked_no_longer_than(self, before: Team) -> Bool {
 
 pub fn Team.footing(self, friend: Friend) -> Footing {
   match @tower.place(friend) {
-    :ground => :ground
+    :ground => if @is_told_to_anchor(friend) and @climber(friend).has_arrived {
+      :anchor
+    } else {
+      :ground
+    }
     :stacked(_) => :stack
     :clinging(_) => if @tower.is_hanging(friend) { :hanging } else { :back }
     :descending(_) | :falling(_) | :sprawled => :off
@@ -33,6 +37,15 @@ pub fn Team.footing(self, friend: Friend) -> Footing {
 }
 
 pub fn Team.is_falling(self, friend: Friend) -> Bool { @tower.place(friend) is :falling(_) }
+
+// They're an anchor, or on the way to be one.
+pub fn Team.is_told_to_anchor(self, friend: Friend) -> Bool {
+  @tower.place(friend) is :ground and @climber(friend).order is :anchor
+}
+
+pub fn Team.count_told_to_anchor(self) -> Int {
+  Friend.all.count(friend => @is_told_to_anchor(friend))
+}
 
 // The most that friction can hold for someone, given the grease under their arms and on their
 // hands.
@@ -150,7 +163,8 @@ pub fn Team.friction_above(self, friend: Friend) -> Int {
   Friend.all.sum(other => if @weighs_on(other, friend) { @friction(other) } else { 0 })
 }
 
-pub fn Team.load(self, friend: Friend) -> Int {
+// What someone would bear if there were no anchors.
+pub fn Team.load_alone(self, friend: Friend) -> Int {
   claim result == Friend.all.sum(other => pressure(self, other, friend))
 
   // The pole never pulls anyone up, and never adds to what they carry.
@@ -158,6 +172,34 @@ pub fn Team.load(self, friend: Friend) -> Int {
   claim result <= Friend.all.sum(other => other.weight)
 
   @weight_above(friend) - @friction_above(friend)
+}
+
+// What the legs of a base and of the anchors can bear between them, when they're fresh and braced.
+pub fn Team.legs_with_anchors(self, base: Friend) -> Int {
+  base.legs + Friend.all.sum(other => if @footing(other) is :anchor { other.legs } else { 0 })
+}
+
+// What someone takes off the base, which is nothing unless they're an anchor.
+fn Team.share(self, friend: Friend, base: Friend) -> Int {
+  if @footing(friend) is not :anchor { return 0 }
+  @load_alone(base) * friend.legs / @legs_with_anchors(base)
+}
+
+pub fn Team.load(self, friend: Friend) -> Int {
+  claim 0 <= result <= Friend.all.sum(other => other.weight)
+
+  // Anchors only take load from the base, and never add to it.
+  claim @footing(friend) is :anchor or result <= @load_alone(friend)
+  claim if @footing(friend) is not :anchor and @tower.base() != friend {
+    result == @load_alone(friend)
+  }
+
+  claim if Friend.all.all(other => @footing(other) is not :anchor) { result == @load_alone(friend) }
+
+  base = @tower.base() else return 0
+  if @footing(friend) is :anchor { return @share(friend, base) }
+  if friend != base { return @load_alone(friend) }
+  @load_alone(base) - Friend.all.sum(other => @share(other, base))
 }
 
 // The grip that it takes to stay on. Someone who's hanging needs to hold their whole weight. On the
@@ -179,7 +221,7 @@ pub fn Team.grip_needed(self, friend: Friend) -> Int {
 
 pub fn Team.strength(self, friend: Friend) -> Int {
   claim (result >= friend.legs)
-    == (@climber(friend).order is :brace and @climber(friend).legs == fresh)
+    == (@climber(friend).order is :brace | :anchor and @climber(friend).legs == fresh)
 
   @climber(friend).strength(friend)
 }
@@ -197,7 +239,10 @@ pub type Slip = legs | grip
 pub fn Team.slip(self, friend: Friend) -> Slip? {
   claim (result is not none)
     == (@load(friend) > @strength(friend) or @grip_needed(friend) > @grip(friend))
-  claim if result is not none { @tower.place(friend).is_holding_on() }
+  claim if result is not none {
+    @tower.place(friend).is_holding_on() or @footing(friend) is :anchor
+  }
+
   claim never panics
 
   if @load(friend) > @strength(friend) { return :legs }
@@ -216,15 +261,16 @@ fn percent(part: Int, whole: Int) -> Int { 100 * part / max(whole, 1) }
 
 // Weight passes down. Each friend in the stack bears the one on their shoulders and all of that
 // one's load, less what that one passes to the pole. They only bear more if someone is on their
-// back.
+// back, and only a base who has anchors bears less.
 pub proof fn weight_passes_down(team: Team, level: Int) {
   require 0 <= level < team.tower.stack.size - 1
 
   spec lower = team.tower.stack[level]
   spec upper = team.tower.stack[level + 1]
   spec passed = team.load(upper) + upper.weight - team.friction(upper)
-  claim team.load(lower) >= passed
-  claim if Friend.all.all(other => team.footing(other) is not :back) { team.load(lower) == passed }
+  spec borne = team.load(lower) + if level == 0 { load_on_anchors(team) } else { 0 }
+  claim borne >= passed
+  claim if Friend.all.all(other => team.footing(other) is not :back) { borne == passed }
 
   prove pressure(team, upper, lower) == upper.weight - team.friction(upper)
   prove pressure(team, upper, upper) == 0
@@ -234,4 +280,33 @@ pub proof fn weight_passes_down(team: Team, level: Int) {
       or team.footing(other) is :back
       or pressure(team, other, lower) == pressure(team, other, upper)
   }
+}
+
+spec fn load_on_anchors(team: Team) -> Int {
+  Friend.all.sum(friend => if team.footing(friend) is :anchor { team.load(friend) } else { 0 })
+}
+
+// Sharing loses no weight and makes none up.
+pub proof fn shares_add_up(team: Team, base: Friend) {
+  require team.tower.base() == base
+
+  claim team.load(base) + load_on_anchors(team)
+    == Friend.all.sum(other => pressure(team, other, base))
+  claim team.load(base) + load_on_anchors(team)
+    == team.weight_above(base) - team.friction_above(base)
+}
+
+// An anchor's share is in proportion to their fresh legs, and is rounded down.
+pub proof fn shares_go_by_legs(team: Team, base: Friend, anchor: Friend) {
+  require team.tower.base() == base, team.footing(anchor) is :anchor
+
+  spec legs = Friend.all.sum(friend => if friend == base or team.footing(friend) is :anchor {
+    friend.legs
+  } else {
+    0
+  })
+
+  claim team.load(anchor) * legs
+    <= team.load_alone(base) * anchor.legs
+    < (team.load(anchor) + 1) * legs
 }

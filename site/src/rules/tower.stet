@@ -36,6 +36,8 @@ pub fn Tower.new() -> Tower { Tower {} }
 
 pub fn Tower.place(self, friend: Friend) -> Place { @places[Int(friend)] }
 
+pub fn Tower.base(self) -> Friend? { @stack.first() }
+
 // The height of the highest shoulders in the stack, where the next friend will stand.
 pub fn Tower.top(self) -> Int { height_of(@stack) }
 
