@@ -24,7 +24,7 @@ pub fn call_for(round: Round, friend: Friend, command: Command) -> (Friend, Orde
     (order is :swap(_)) == (command is :swap) and (who == friend or order == :swap(friend))
   }
 
-  is_on_the_ground = round.team.footing(friend) is :ground
+  is_on_the_ground = round.team.footing(friend) is :ground | :anchor
   call: (Friend, Order) = match command {
     :climb => (friend, :climb)
     :brace => (friend, :brace)
@@ -68,7 +68,8 @@ pub fn next_to_relieve(team: Team) -> Friend? {
   waiting.max_by(friend => team.strain(friend))
 }
 
-// Of those who are free, and strong enough if any are, it's the nearest in weight.
+// Of those who are free, and strong enough if any are, it's the nearest in weight. One who would
+// leave the base or an anchor with too great a share is the last resort.
 pub fn substitute_for(team: Team, tired: Friend) -> Friend? {
   // Nobody is refused help while a friend is free, unless someone can still get to them.
   claim if result is none {
@@ -78,11 +79,18 @@ pub fn substitute_for(team: Team, tired: Friend) -> Friend? {
     }
   }
 
+  // No anchor is taken from their post, or from the way to it.
+  claim if result is some(helper) { team.climber(helper).order is not :anchor }
+
   if is_being_relieved(team, tired) { return none }
 
   free = Friend.all.filter(friend => is_free(team, friend))
   free.min_by(
-    friend => (not can_stand_in(team, friend, tired), (friend.weight - tired.weight).abs())
+    friend => (
+      team.after_swap(friend, tired).is_a_share_too_much(),
+      not can_stand_in(team, friend, tired),
+      (friend.weight - tired.weight).abs(),
+    )
   )
 }
 
@@ -90,6 +98,14 @@ fn is_free(team: Team, friend: Friend) -> Bool {
   team.footing(friend) is :ground and team.climber(friend).order is :rest | :wipe
 }
 
+// They'd have strength to spare, and so would any anchors who shared the load with them.
 pub fn can_stand_in(team: Team, friend: Friend, tired: Friend) -> Bool {
-  team.load(tired) * 100 <= team.strength(friend) * 80
+  after = team.after_swap(friend, tired)
+  sharers = after.sharers()
+  if not sharers.has(friend) { return is_comfortable(team, friend, team.load_alone(tired)) }
+  sharers.all(sharer => is_comfortable(team, sharer, after.load(sharer)))
+}
+
+fn is_comfortable(team: Team, friend: Friend, load: Int) -> Bool {
+  load * 100 <= team.strength(friend) * 80
 }

@@ -1,7 +1,7 @@
 import random
 import ./grease { full_coat }
 import ./poles { Pole }
-import ./round { build }
+import ./round { anchored_by, build, loaded_base, loads, run, set_legs }
 import ./team { stacked_team }
 
 fn three_high() -> Round {
@@ -105,6 +105,98 @@ test "every other button gives the order that it names, if that can be given" {
   }
 
   expect call_for(round, :ujang, :brace) is none
+}
+
+// Dewi has relieved Bambang, with Wayan as her anchor.
+fn light_base() -> Round {
+  var round = anchored_by([:wayan])
+  round.give(:dewi, :swap(:bambang))
+  run(edit round, 1)
+  round
+}
+
+test "with an anchor, a lighter friend can relieve the base, and the anchor isn't the one sent" {
+  round = anchored_by([:wayan])
+  expect call_for(round, :bambang, :swap) == (Friend.dewi, Order.swap(:bambang))
+  expect not round.is_reckless(:dewi, :swap(:bambang))
+  expect loaded_base().is_reckless(:dewi, :swap(:bambang))
+  expect loads(light_base()) == [0, 68, 0, 81, 63, 0] and light_base().falls == 0
+}
+
+test "someone on the way to anchor isn't sent either, and is counted on to have arrived" {
+  var round = loaded_base()
+  round.give(:wayan, :anchor)
+  expect call_for(round, :bambang, :swap) == (Friend.dewi, Order.swap(:bambang))
+  expect not round.is_reckless(:dewi, :swap(:bambang))
+  round.give(:dewi, :swap(:bambang))
+  run(edit round, 1)
+  expect loads(round) == [0, 68, 0, 81, 63, 0] and round.falls == 0
+}
+
+test "leaving is reckless for an anchor whom the base can't do without, and the base then falls" {
+  var round = light_base()
+  order = each(Order.rest, Order.climb, Order.wipe, Order.swap(:butet))
+  expect round.is_reckless(:wayan, order)
+  round.give(:wayan, order)
+  expect round.team.load(:dewi) == 144 and not round.team.is_falling(:dewi)
+  round.tick()
+  expect round.team.is_falling(:dewi) and round.falls == 1
+  expect round.team.footing(:wayan) == :ground
+}
+
+test "leaving is reckless if it's the other anchor who would slip, and isn't if nobody would" {
+  var round = anchored_by([:wayan, :dewi])
+  order = each(Order.rest, Order.climb, Order.wipe, Order.swap(:agus))
+  expect not round.is_reckless(:wayan, order)
+
+  // She can bear 38 kg, and her share would go from 30 kg to 42.
+  set_legs(edit round, :dewi, 0)
+  expect not round.team.is_anyone_slipping() and round.is_reckless(:wayan, order)
+}
+
+test "Swap on an anchor's own card sends them to help, and they can't lean on themselves" {
+  round = anchored_by([:dewi])
+  expect call_for(round, :dewi, :swap)
+    == (Friend.dewi, Order.swap(next_to_relieve(round.team) else never))
+  expect round.is_reckless(:dewi, :swap(:bambang))
+}
+
+test "a swap is reckless if an anchor's share afterward is past their strength, and not if it's at it" {
+  // With Dewi as the base, Wayan's share is 81 kg.
+  (legs, strength, is_reckless) = each((33_000, 81, false), (31_000, 79, true))
+  var round = anchored_by([:wayan])
+  set_legs(edit round, :wayan, legs)
+  expect round.team.strength(:wayan) == strength
+  expect round.is_reckless(:dewi, :swap(:bambang)) == is_reckless
+}
+
+test "a swap passes over a helper who would leave an anchor with too much" {
+  // Dewi is nearer to Agus in weight. Of 120 kg, Wayan would bear 68 beside her and 42 beside
+  // Bambang.
+  var team = stacked_team([:agus, :butet, :ujang], full_coat)
+  for friend in [Friend.butet, :ujang] { team.climber(friend).begin(:rest) }
+  team.climber(:wayan).begin(:anchor)
+  expect substitute_for(team, :agus) == :dewi
+
+  // 68 kg is just within 80% of 85, and 42 kg is more than 80% of 50.
+  for (legs, strength, helper) in [
+    (37_000, 85, Friend.dewi),
+    (36_000, 84, Friend.bambang),
+    (0, 50, Friend.bambang),
+  ] {
+    team.climber(:wayan).legs = legs
+    expect team.strength(:wayan) == strength and substitute_for(team, :agus) == helper
+  }
+}
+
+test "a swap higher up is reckless if the heavier friend would be too much for an anchor" {
+  var round = Round(:lane)
+  build(edit round, [:agus, :butet, :ujang])
+  round.give(:dewi, :anchor)
+  run(edit round, 1)
+  expect not round.is_reckless(:bambang, :swap(:ujang))
+  set_legs(edit round, :dewi, 0)
+  expect not round.team.is_anyone_slipping() and round.is_reckless(:bambang, :swap(:ujang))
 }
 
 // Every figure that a card shows, with who each button would send and whether it's striped.

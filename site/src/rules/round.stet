@@ -190,8 +190,10 @@ pub fn Round.give(edit self, friend: Friend, order: Order) {
 // Whether an order would make someone slip as soon as it was followed.
 pub fn Round.is_reckless(self, friend: Friend, order: Order) -> Bool {
   if order is :swap(tired) {
-    braced = Climber { ..@team.climber(friend), order: :brace }
-    return @team.load(tired) > braced.strength(friend)
+    if @team.is_swap_too_heavy(friend, tired) { return true }
+
+    // Only an anchor leaves anyone worse off by setting out.
+    if @team.footing(friend) is not :anchor { return false }
   }
 
   var after = copy self

@@ -252,6 +252,37 @@ pub fn Team.slip(self, friend: Friend) -> Slip? {
 
 pub fn Team.is_anyone_slipping(self) -> Bool { Friend.all.any(friend => @slip(friend) is not none) }
 
+// The base and the anchors, or nobody if there are no anchors.
+pub fn Team.sharers(self) -> List<Friend> {
+  if Friend.all.all(friend => @footing(friend) is not :anchor) { return [] }
+  Friend.all.filter(friend => @footing(friend) is :anchor or @tower.base() == friend)
+}
+
+pub fn Team.is_a_share_too_much(self) -> Bool { @sharers().any(friend => @slip(friend) is :legs) }
+
+// How things would stand with a helper in a tired friend's place. Anyone who's on the way to anchor
+// has a head start on the helper, and so will have arrived.
+pub fn Team.after_swap(self, helper: Friend, tired: Friend) -> Team {
+  var after = copy self
+  after.tower.move(helper, :clinging(0))
+  if after.tower.place(tired) is not :stacked(_) { return self }
+
+  after.tower.swap(helper, tired)
+  after.climber(helper).begin(:brace)
+  for friend in Friend.all {
+    if after.is_told_to_anchor(friend) { after.climber(friend).has_arrived = true }
+  }
+
+  after
+}
+
+// Whether the helper's legs would give way once they were in, or those of anyone who shares a load.
+pub fn Team.is_swap_too_heavy(self, helper: Friend, tired: Friend) -> Bool {
+  after = @after_swap(helper, tired)
+  after.is_a_share_too_much()
+    or (not after.sharers().has(helper) and @load_alone(tired) > after.strength(helper))
+}
+
 // How near someone is to slipping, as the percentage of their strength or grip that's in use.
 pub fn Team.strain(self, friend: Friend) -> Int {
   max(percent(@load(friend), @strength(friend)), percent(@grip_needed(friend), @grip(friend)))
