@@ -17,7 +17,7 @@
 
 .game {
   display: grid;
-  grid-template-columns: minmax(0, 1fr) 28rem;
+  grid-template-columns: minmax(0, 1fr) 30rem;
   height: 100dvh;
   color: var(--ink);
   background: var(--cream);
@@ -93,6 +93,7 @@ button.big { min-height: 3.2rem; border-radius: 14px; font-size: 1.15rem; font-w
   .game { grid-template: minmax(42dvh, 1fr) minmax(0, auto) / minmax(0, 1fr) }
 
   .panel {
+    gap: 0.4rem;
     padding: 0.9rem 0.6rem 0.6rem;
     background: repeating-linear-gradient(90deg, var(--red) 0 22px, var(--paper) 0 44px) top / 100% 6px no-repeat local;
   }

@@ -1,5 +1,5 @@
 import test_tabs { BrowserTab, css, wait }
-import ./helpers { is_on, stack_up, start_round, text_of }
+import ./helpers { is_on, load_the_base, stack_up, start_round, text_of }
 
 with test_tabs
 
@@ -129,6 +129,53 @@ test "Swap on a helper's card sends them to one friend, however often it's press
   expect text_of(tab, "#butet small") == "76 kg, off to help Agus" and is_on(tab, "Swap, Butet")
 }
 
+test "the cards, the sum and the picture's description show how anchors share the load" {
+  set_time_limit(2m)
+  tab = start_round()
+  load_the_base(tab)
+  tab.click("Anchor, Wayan")
+  wait(250ms)
+  expect force(tab, "bambang", "Load").0 == 144
+    and text_of(tab, "#wayan small") == "60 kg, off to anchor"
+  wait(1s)
+  expect ["bambang", "butet", "wayan"].map(id => force(tab, id, "Load").0) == [93, 68, 51]
+  expect text_of(tab, "#wayan small") == "60 kg, anchoring" and is_on(tab, "Anchor, Wayan")
+  expect text_of(tab, ".sum") == "Wayan: 144 shared × 145/405 by leg strength = 51 kg"
+
+  tab.click("Anchor, Ujang")
+  expect tab.is_disabled("Anchor, Dewi")
+  wait(1s)
+  expect ["bambang", "wayan", "ujang"].map(id => force(tab, id, "Load").0) == [80, 43, 21]
+  tab.click("Select Bambang")
+  expect text_of(tab, ".sum") == "Bambang: 144 above − 0 pole − 64 anchors = 80 kg"
+  expect tab.name_of(css("#scene"))
+    == "A tower at a greased pole. From the ground up: Bambang, Butet, Agus. Anchoring the base: Wayan and Ujang"
+
+  tab.resize(390, 740)
+  for name in ["Bambang", "Wayan"] {
+    tab.click("Select {name}")
+    expect not tab.overflows_horizontally(css(".panel"))
+  }
+}
+
+test "an anchor lets a lighter friend relieve the base, and then can't safely leave" {
+  set_time_limit(2m)
+  tab = start_round()
+  load_the_base(tab)
+  tab.click("Anchor, Wayan")
+  wait(1s)
+  expect not tab.texts(css("#bambang .reckless")).has("Swap")
+  tab.click("Swap, Bambang")
+  wait(1200ms)
+  expect ["dewi", "wayan"].map(id => force(tab, id, "Load").0) == [63, 81]
+  expect tab.texts(css("#wayan .reckless")) == ["Climb", "Wipe", "Rest", "Swap"]
+  tab.click("Rest, Wayan")
+  expect force(tab, "dewi", "Load").0 == 144
+  wait(1s)
+  expect text_of(tab, "#dewi small") == "52 kg, seeing stars"
+  expect text_of(tab, "#wayan small") == "60 kg, resting"
+}
+
 test "Grab is only offered within reach, and the winnings add up what it brings down" {
   set_time_limit(2m)
   tab = start_round()
@@ -149,6 +196,17 @@ test "a phone shows the selected friend's orders, with nothing to scroll" {
   expect not tab.is_visible("Climb, Bambang") and not tab.overflows_horizontally(css("html"))
   ledger = tab.bounding_box(css(".ledger"))
   expect ledger.y + ledger.height <= 740.0 and tab.bounding_box(css("#scene")).height > 400.0
+}
+
+test "each of the eight orders has room for its name, and on a phone for a finger" {
+  (width, height, least) = each((390, 740, 44.0), (1280, 720, 24.0))
+  tab = start_round()
+  tab.resize(width, height)
+  for name in ["Climb", "Brace", "Wipe", "Rest", "Grab", "Swap", "Down", "Anchor"] {
+    box = tab.bounding_box("{name}, Bambang")
+    expect min(box.width, box.height) >= least and box.x + box.width <= F64(width)
+    expect not tab.overflows_horizontally("{name}, Bambang")
+  }
 }
 
 test "muting is remembered" {

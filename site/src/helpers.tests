@@ -36,3 +36,14 @@ pub fn color_in_scene(tab: BrowserTab, x: F64, y: F64) -> Int {
   color = tab.color_at(css("#scene"), left, top)
   (color.r << 16) | (color.g << 8) | color.b
 }
+
+// Bambang braces under Butet and Agus, who have wiped and are resting, so he bears 144 kg.
+pub fn load_the_base(tab: BrowserTab) {
+  stack_up(tab, ["Bambang"])
+  for name in ["Butet", "Agus"] {
+    stack_up(tab, [name])
+    tab.click("Wipe, {name}")
+    wait(5s)
+    tab.click("Rest, {name}")
+  }
+}

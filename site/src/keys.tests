@@ -1,5 +1,5 @@
-import test_tabs { open_tab, wait }
-import ./helpers { is_on, start_round, text_of }
+import test_tabs { css, open_tab, wait }
+import ./helpers { is_on, stack_up, start_round, text_of }
 
 with test_tabs
 
@@ -19,6 +19,29 @@ test "a number picks a friend, and a letter gives them an order" {
   // Nothing is in reach, so she goes on wiping.
   tab.press("g")
   expect is_on(tab, "Wipe, Butet")
+}
+
+test "A anchors, once there's a base, and a second press changes nothing" {
+  tab = start_round()
+  expect Friend.all.all(friend => tab.is_disabled("Anchor, {friend.title}"))
+  stack_up(tab, ["Bambang"])
+  expect Friend.all.filter(friend => tab.is_disabled("Anchor, {friend.title}")) == [:bambang]
+  tab.press("4")
+  tab.press("a")
+  wait(1s)
+  tab.press("p")
+  expect text_of(tab, "#wayan small") == "60 kg, anchoring"
+  expect text_of(tab, "#wayan .force") == "Load 0/145"
+  before = tab.screen()
+  tab.press("a")
+  expect tab.screen() == before
+}
+
+test "the help explains Anchor, and that no stripes isn't a promise" {
+  tab = start_round()
+  tab.press("?")
+  expect tab.has_text(css(".help dl"), "shore up the base and take a share of the load")
+  expect tab.has_text(css(".help"), "an order with no stripes can still end in a fall")
 }
 
 test "holding P pauses once" {

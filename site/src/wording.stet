@@ -28,10 +28,21 @@ pub fn activity(round: Round, friend: Friend) -> Text {
   }
 }
 
+// The sums for a shared load are terser, so that they still fit on one line of a phone.
 pub fn load_sum(team: Team, friend: Friend) -> Text {
+  (name, load) = (friend.title, team.load(friend))
+  if team.footing(friend) is :anchor and team.tower.base() is some(base) {
+    legs = "{friend.legs}/{team.legs_with_anchors(base)}"
+    return "{name}: {team.load_alone(base)} shared × {legs} by leg strength = {load} kg"
+  }
+
   (above, carried) = (team.weight_above(friend), team.friction_above(friend))
-  if above == 0 { return "Nobody is weighing on {friend.title}." }
-  "{friend.title}'s load: {above} above − {carried} on the pole = {team.load(friend)} kg"
+  if above == 0 { return "Nobody is weighing on {name}." }
+  if team.sharers().has(friend) {
+    return "{name}: {above} above − {carried} pole − {team.load_alone(friend) - load} anchors = {load} kg"
+  }
+
+  "{name}'s load: {above} above − {carried} on the pole = {load} kg"
 }
 
 // Why someone is about to slip, or none if they aren't.
@@ -48,7 +59,10 @@ pub fn slip(team: Team, friend: Friend) -> Text? {
 pub fn scene(round: Round) -> Text {
   names = round.team.tower.stack.map(friend => friend.title)
   if names.is_empty() { return "A greased pole, with no tower at it" }
-  "A tower at a greased pole. From the ground up: {names.join(", ")}"
+  tower = "A tower at a greased pole. From the ground up: {names.join(", ")}"
+  anchors = Friend.all.filter(friend => round.team.footing(friend) is :anchor)
+  if anchors.is_empty() { return tower }
+  "{tower}. Anchoring the base: {anchors.map(friend => friend.title).join(" and ")}"
 }
 
 pub fn photo(round: Round) -> Text {

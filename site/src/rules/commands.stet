@@ -12,6 +12,7 @@ pub table Command | title: Str | about: Str {
   grab            | "Grab"     | "Untie the best prize that's in reach."
   swap            | "Swap"     | "Change a tired friend in the tower for a fresh one from the ground."
   down            | "Down"     | "Slide to the ground. Anyone above has to hang on alone."
+  anchor          | "Anchor"   | "From the ground, shore up the base and take a share of the load. Two can do this at once."
 }
 
 // Who has to do what, or none if the command can't be given now. A swap can be asked of either of
@@ -32,6 +33,7 @@ pub fn call_for(round: Round, friend: Friend, command: Command) -> (Friend, Orde
     :rest => (friend, :rest)
     :grab => (friend, :grab)
     :down => (friend, :down)
+    :anchor => (friend, :anchor)
     :swap if round.team.climber(friend).order is :swap(tired) and is_on_the_ground =>
       (friend, :swap(tired))
     :swap if is_on_the_ground => (friend, :swap(try next_to_relieve(round.team)))

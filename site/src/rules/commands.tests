@@ -105,6 +105,7 @@ test "every other button gives the order that it names, if that can be given" {
   }
 
   expect call_for(round, :ujang, :brace) is none
+  expect call_for(round, :ujang, :anchor) == (Friend.ujang, Order.anchor)
 }
 
 // Dewi has relieved Bambang, with Wayan as her anchor.

@@ -41,8 +41,13 @@ pub view Help() {
       }
     </dl>
     <p>
+      "Anchors and the base divide the load by how strong their legs are. An anchor tires and can "
+      "slip, and stays until you give them another order or the tower has no base."
+    </p>
+    <p>
       "Grease that's wiped onto a shirt seeps onto the hands, so send wipers down to clean up. "
-      "A fall wipes the pole too. A striped button is likely to make someone slip."
+      "A fall wipes the pole too. A striped button is likely to make someone slip, and an order with "
+      "no stripes can still end in a fall."
     </p>
     <p>"Keys 1 to 6 pick a friend. P pauses, and you can still give orders."</p>
     <button class="primary" on.click={game.show_help(false)}>"Got it"</button>

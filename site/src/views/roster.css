@@ -87,7 +87,7 @@ small {
 .meter i i { display: block; height: 100%; background: #2f9a62 }
 .grease i i { background: var(--ink) }
 
-.orders { display: grid; grid-template-columns: repeat(7, minmax(0, 1fr)); gap: 3px }
+.orders { display: grid; grid-template-columns: repeat(8, auto); gap: 3px }
 
 .orders button {
   height: auto;
@@ -123,7 +123,7 @@ small {
 
 /* A small screen has a row of faces, and only the selected friend's card. */
 @media (max-width: 52rem), (max-height: 34rem) {
-  .roster { flex: none; grid-template-columns: repeat(6, minmax(0, 1fr)); gap: 0.45rem 0 }
+  .roster { flex: none; grid-template-columns: repeat(6, minmax(0, 1fr)); gap: 0.3rem 0 }
   .friend { display: contents }
   .friend > :not(.portrait) { grid-column: 1 / -1 }
   .friend:not(.selected) > :not(.portrait) { display: none }
@@ -132,6 +132,7 @@ small {
   .selected .portrait { box-shadow: 0 0 0 2px var(--cream), 0 0 0 5px var(--ink) }
   .friend:not(.selected):has(.critical) .portrait { box-shadow: 0 0 0 5px #a3161b }
   .friend:not(.selected):has(.advised) .portrait { box-shadow: 0 0 0 4px var(--gold), 0 0 0 6px var(--ink) }
-  .orders button { min-height: 2.8rem; background: var(--paper) }
+  .orders { grid-template-columns: repeat(4, minmax(0, 1fr)) }
+  .orders button { min-height: 2.8rem; background: var(--paper); font-size: 0.9rem }
   .meter > i { background: var(--edge) }
 }

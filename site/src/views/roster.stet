@@ -39,7 +39,7 @@ view Card(friend: Friend) {
     <header>
       <h3>{friend.title}</h3>
       <small>"{friend.weight} kg, {wording.activity(game.round, friend)}"</small>
-      if @team.footing(friend) is :stack | :ground {
+      if @team.footing(friend) is :stack | :ground | :anchor {
         <Force label="Load" demand={@team.load(friend)} limit={@team.strength(friend)}/>
       }
       if @team.grip_needed(friend) > 0 {
