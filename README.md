@@ -56,7 +56,7 @@ on each pole is kept in the browser.
 - **Tips.** When the base's load reaches 80% of their strength, Anchor comes before any other tip,
   for a friend on the ground who is fit and has no room on the tower. Fit means what it does for a
   swap: clean hands, and legs and arms at 90%. The tips rest an anchor who is close to slipping or
-  could join the tower, but only if that leaves the others under 80%.
+  is next to join the tower, but only if that leaves the others under 80%.
 
 ### Limits
 

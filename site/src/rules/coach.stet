@@ -9,13 +9,18 @@ import ./poles { Pole }
 import ./round { Round }
 import ./team { Team }
 
+// The strain at which someone needs help.
+const close_to_slipping = 80
+
 // If there's nothing to do but watch, there's no `call`.
 pub data Advice { words: Text, call: (Friend, Order)? = none }
 
 pub fn advise(round: Round) -> Advice {
-  rescue(round)
+  call_anchor(round)
+    else rescue(round)
     else grab_prize(round)
     else watch(round.team)
+    else release_anchor(round)
     else recover(round)
     else clean_pole(round)
     else build_tower(round)
@@ -47,6 +52,45 @@ fn suggest(round: Round, friend: Friend, order: Order, take words: Text) -> Advi
   Advice { words, call: (friend, order) }
 }
 
+fn call_anchor(round: Round) -> Advice? {
+  team = round.team
+  base = try team.tower.base()
+  if team.strain(base) < close_to_slipping { return none }
+  helper = try Friend.all.first_where(
+    friend => commands.is_free(team, friend)
+      and is_ready(team, friend)
+      and not has_room_for(round, friend)
+  )
+  suggest(round, helper, :anchor, "{base.title}'s legs need help. Tell {helper.title} to anchor!")
+}
+
+// An anchor who's tiring, or who's next to join the tower, may go if the others can easily manage.
+fn release_anchor(round: Round) -> Advice? {
+  team = round.team
+  if is_anyone_hanging(team) { return none }
+  heaviest = Friend.all.first_where(friend => team.footing(friend) is :ground | :anchor)
+  for friend in Friend.all {
+    if team.footing(friend) is not :anchor { continue }
+    is_next = friend == heaviest and has_room_for(round, friend)
+    if team.strain(friend) < close_to_slipping and not is_next { continue }
+    var without = copy team
+    without.climber(friend).begin(:rest)
+    if team.sharers().all(other => without.strain(other) < close_to_slipping) {
+      return suggest(round, friend, :rest, "The base can do without {friend.title} now. Rest.")
+    }
+  }
+
+  none
+}
+
+fn has_room_for(round: Round, friend: Friend) -> Bool {
+  round.team.tower.top() <= motion.ceiling(friend, round.pole.height)
+}
+
+fn is_anyone_hanging(team: Team) -> Bool {
+  Friend.all.any(friend => team.footing(friend) is :hanging)
+}
+
 fn rescue(round: Round) -> Advice? {
   team = round.team
   for friend in Friend.all {
@@ -57,7 +101,7 @@ fn rescue(round: Round) -> Advice? {
   }
 
   tired = try commands.next_to_relieve(team)
-  if team.strain(tired) < 80 { return none }
+  if team.strain(tired) < close_to_slipping { return none }
   helper = try commands.substitute_for(team, tired)
   if not is_ready(team, helper) or not commands.can_stand_in(team, helper, tired) { return none }
   suggest(
@@ -96,6 +140,9 @@ fn watch(team: Team) -> Advice? {
 
     match team.climber(friend).order {
       :climb | :swap(_) => return Advice { words: "Up you go, {friend.title}! Watch the bars." }
+      :anchor if team.footing(friend) is :ground => return Advice {
+        words: "Get stuck in, {friend.title}!",
+      }
       :grab => return Advice { words: "Hold still while {friend.title} undoes the knot." }
       else => {}
     }
@@ -142,9 +189,9 @@ fn clean_pole(round: Round) -> Advice? {
 }
 
 fn build_tower(round: Round) -> Advice? {
-  if Friend.all.any(friend => round.team.footing(friend) is :hanging) { return none }
+  if is_anyone_hanging(round.team) { return none }
   next = try resting(round.team).first()
-  if round.team.tower.top() > motion.ceiling(next, round.pole.height) { return none }
+  if not has_room_for(round, next) { return none }
   if not is_ready(round.team, next) { return Advice { words: "Give {next.title} a moment." } }
   words = if round.team.tower.stack.is_empty() {
     "The heaviest go at the bottom. Tell {next.title} to climb."

@@ -1,5 +1,6 @@
 import random
 import ./commands { Command, call_for }
+import ./round { anchored_by, build, loaded_base, run, set_legs }
 
 // Plays to the end, and looks up to follow the advice once in so many ticks.
 fn follow_advice(pole: Pole, delay: Int) -> Round {
@@ -54,9 +55,78 @@ test "however a player strays from the tips, each one lights a button that can b
       if call_for(round, friend, command) is some((who, order)) { round.give(who, order) }
     } else if advise(round).call is some(call) {
       expect has_button(round, call)
+      if round.team.footing(call.0) is :anchor {
+        var without = copy round
+        without.give(call.0, call.1)
+        expect not without.team.is_anyone_slipping()
+      }
+
       round.give(call.0, call.1)
     }
 
     for _ in 0..10 { round.tick() }
   }
+}
+
+// The first pole has no room for Dewi or Ujang above these four. Bambang bears 204 kg.
+fn full_tower() -> Round {
+  var round = loaded_base()
+  build(edit round, [:wayan])
+  round.give(:wayan, :rest)
+  round
+}
+
+test "the tips suggest Anchor from 80% of the base's strength, for a fit friend with no room" {
+  var round = full_tower()
+  set_legs(edit round, :bambang, fresh)
+  expect (round.team.load(:bambang), round.team.strength(:bambang)) == (204, 260)
+  expect advise(round).call is not some((_, :anchor))
+  set_legs(edit round, :bambang, 99_000)
+  expect round.team.strength(:bambang) == 257 and advise(round).call is not some((_, :anchor))
+  set_legs(edit round, :bambang, 97_000)
+  expect round.team.strength(:bambang) == 254 and advise(round).call == (Friend.dewi, Order.anchor)
+  set_legs(edit round, :dewi, 50_000)
+  expect advise(round).call == (Friend.ujang, Order.anchor)
+  set_legs(edit round, :ujang, 50_000)
+  expect advise(round).call is not some((_, :anchor))
+}
+
+test "the tips don't suggest Anchor to friends for whom the tower has room" {
+  var round = loaded_base()
+  set_legs(edit round, :bambang, 40_000)
+  expect round.team.strain(:bambang) >= 80 and advise(round).call is not some((_, :anchor))
+}
+
+test "the tips leave an anchor alone on the way, and while the tower is full" {
+  var round = full_tower()
+  round.give(:dewi, :anchor)
+  for _ in 0..10 * ticks_a_second {
+    follow(edit round)
+    expect round.team.climber(:dewi).order == :anchor or round.is_over()
+    round.tick()
+  }
+}
+
+test "the tips call an anchor away to build or to recover, but only if the base can manage" {
+  (anchor, legs) = each((Friend.wayan, fresh), (Friend.dewi, 10_000))
+  var round = anchored_by([anchor])
+  set_legs(edit round, anchor, legs)
+  expect release_anchor(round)?.call == (anchor, Order.rest)
+
+  // Alone, Bambang would first be close to slipping, and then past it.
+  set_legs(edit round, :bambang, each(40_000, 20_000))
+  expect release_anchor(round) is none and advise(round).call?.0 != anchor
+}
+
+test "the tips still clear the first pole for a player who began with two anchors" {
+  var round = Round(:lane)
+  build(edit round, [:bambang])
+  round.give(:butet, :anchor)
+  round.give(:agus, :anchor)
+  while not round.is_over() {
+    if round.ticks % 10 == 0 { follow(edit round) }
+    round.tick()
+  }
+
+  expect round.prizes.stars() == 3 and round.falls == 0
 }

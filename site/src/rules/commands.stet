@@ -96,7 +96,7 @@ pub fn substitute_for(team: Team, tired: Friend) -> Friend? {
   )
 }
 
-fn is_free(team: Team, friend: Friend) -> Bool {
+pub fn is_free(team: Team, friend: Friend) -> Bool {
   team.footing(friend) is :ground and team.climber(friend).order is :rest | :wipe
 }
 
