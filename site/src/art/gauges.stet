@@ -5,6 +5,7 @@ import /site/src/wording { Worry, worry }
 import ./camera { Camera }
 import ./figure { Pose }
 import ./pen { Pen, Point, at, gold, ink, red, white }
+import ./poses { anchor_side, tower_x }
 
 data Bar { label: Str, demand: Int, limit: Int }
 
@@ -16,11 +17,10 @@ table color_of(level: Worry) -> Str {
 
 fn bars_of(round: Round, friend: Friend) -> List<Bar> {
   team = round.team
-  bars = [
-    Bar { label: "Load", demand: team.load(friend), limit: team.strength(friend) },
-    Bar { label: "Grip", demand: team.grip_needed(friend), limit: team.grip(friend) },
-  ]
-  bars.filter(bar => bar.demand > 0)
+  load = Bar { label: "Load", demand: team.load(friend), limit: team.strength(friend) }
+  if team.footing(friend) is :anchor { return [load] }
+  grip = Bar { label: "Grip", demand: team.grip_needed(friend), limit: team.grip(friend) }
+  [load, grip].filter(bar => bar.demand > 0)
 }
 
 pub fn draw(pen: Pen, camera: Camera, round: Round, friend: Friend, pose: Pose) {
@@ -30,14 +30,7 @@ pub fn draw(pen: Pen, camera: Camera, round: Round, friend: Friend, pose: Pose) 
   // A small picture only has room for the bars, and the cards have the numbers.
   has_words = camera.width >= 560.0
   (width, row) = if has_words { (92.0, 17.0) } else { (34.0, 9.0) }
-  y = pose.neck.y - 14.0
-  x = if round.team.footing(friend) is :back {
-    -clearance(round, y, -1, 112.0) - width / camera.scale
-  } else {
-    clearance(round, y, 1, 30.0)
-  }
-
-  pen.placed(at(x, y), scale: 1.0 / camera.scale, () => {
+  pen.placed(place_for(camera, round, friend, pose, width), scale: 1.0 / camera.scale, () => {
     height = F64(bars.size) * row + 2.0
     pen.box(at(-2.0, -height / 2.0), width + 4.0, height, "#2b1a14cc", rounding: 6.0)
     for i, bar in bars {
@@ -48,6 +41,25 @@ pub fn draw(pen: Pen, camera: Camera, round: Round, friend: Friend, pose: Pose) 
       }
     }
   })
+}
+
+// The middle of the left edge of someone's bars, which are `width` pixels wide.
+fn place_for(camera: Camera, round: Round, friend: Friend, pose: Pose, width: F64) -> Point {
+  team = round.team
+
+  // Those who share the load have a row at their feet, clear of the notice that the game is paused.
+  if team.sharers().has(friend) {
+    side = if team.footing(friend) is :anchor { anchor_side(team, friend) } else { 0.0 }
+    x = tower_x + (side * (width + 8.0) - width / 2.0) / camera.scale
+    return at(x, max(-24.0, camera.bottom + 52.0 / camera.scale))
+  }
+
+  y = pose.neck.y - 14.0
+  if team.footing(friend) is :back {
+    at(-clearance(round, y, -1, 112.0) - width / camera.scale, y)
+  } else {
+    at(clearance(round, y, 1, 30.0), y)
+  }
 }
 
 // How far to one side of the pole a gauge has to be, so that it hides no prize.

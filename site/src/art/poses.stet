@@ -9,9 +9,12 @@ import ./pen { Point, at }
 
 // How far from the pole the tower stands, and those who are climbing its back. Anyone who's coming
 // down takes the other side.
-const tower_x = -33.0
+pub const tower_x = -33.0
 const back_x = -70.0
 const slide_x = 32.0
+
+// How far from the base an anchor stands.
+const anchor_gap = 84.0
 
 // Where each friend waits.
 const homes = [-298.0, -226.0, -154.0, 172.0, 236.0, 298.0]
@@ -35,6 +38,7 @@ pub fn pose_of(round: Round, friend: Friend, time: F64) -> Pose {
   feet = F64(team.tower.feet(friend))
   beat = time + F64(Int(friend)) * 1.7
   match team.tower.place(friend) {
+    :ground if team.footing(friend) is :anchor => anchoring(team, friend, beat)
     :ground => on_the_ground(team, friend, beat)
     :sprawled => sitting(friend, 50.0 + F64(Int(friend)) * 36.0, beat)
     :descending(_) => hugging(friend, at(slide_x, feet), 0.0)
@@ -58,8 +62,14 @@ pub fn standing(friend: Friend, feet: Point) -> Pose {
 fn on_the_ground(team: Team, friend: Friend, beat: F64) -> Pose {
   home = homes[Int(friend)]
   climber = team.climber(friend)
-  if climber.order is :climb | :swap(_) {
-    return running(friend, home + (back_x - home) * min(F64(climber.ticks) / 12.0, 1.0), beat)
+  if climber.order is :climb | :swap(_) | :anchor {
+    goal = if climber.order is :anchor {
+      tower_x + anchor_side(team, friend) * anchor_gap
+    } else {
+      back_x
+    }
+
+    return running(friend, home + (goal - home) * min(F64(climber.ticks) / 12.0, 1.0), beat)
   }
 
   var pose = standing(friend, at(home, -6.0))
@@ -82,6 +92,37 @@ fn on_the_ground(team: Team, friend: Friend, beat: F64) -> Pose {
   }
 
   pose
+}
+
+// It's -1 for the base's left, and 1 for the right. Whoever set off first has the side that they
+// came from, and the other goes round.
+pub fn anchor_side(team: Team, friend: Friend) -> F64 {
+  anchors = Friend.all.filter(other => team.is_told_to_anchor(other))
+  first = anchors.max_by(other => team.climber(other).ticks) else friend
+  side = homes[Int(first)].sign()
+  if friend == first { side } else { -side }
+}
+
+// They lean in from a back foot, and prop up the base with both hands.
+fn anchoring(team: Team, friend: Friend, beat: F64) -> Pose {
+  side = anchor_side(team, friend)
+  x = tower_x + side * anchor_gap
+  (near_foot, far_foot) = (at(x - side * 26.0, -6.0), at(x + side * 38.0, -6.0))
+  (near_hand, far_hand) = (at(tower_x + side * 20.0, 112.0), at(tower_x + side * 20.0, 84.0))
+  Pose {
+    hip: at(x + shake(team, friend, beat), hip_height(friend) - 16.0),
+    neck: at(x - side * 24.0, F64(friend.shoulders) - 26.0),
+    left_hand: if side > 0.0 { near_hand } else { far_hand },
+    right_hand: if side > 0.0 { far_hand } else { near_hand },
+    left_foot: if side > 0.0 { near_foot } else { far_foot },
+    right_foot: if side > 0.0 { far_foot } else { near_foot },
+    gaze: -side,
+  }
+}
+
+// The nearer they are to giving way, the more they shake.
+fn shake(team: Team, friend: Friend, beat: F64) -> F64 {
+  (beat * 31.0).sin() * max(F64(team.strain(friend)) - 55.0, 0.0) * 0.16
 }
 
 fn running(friend: Friend, x: F64, beat: F64) -> Pose {
@@ -142,12 +183,11 @@ fn holding_on(team: Team, friend: Friend, beat: F64) -> Pose {
     return pose
   }
 
-  // The nearer they are to giving way, the more they shake.
-  shake = (beat * 31.0).sin() * max(F64(team.strain(friend)) - 55.0, 0.0) * 0.16
+  sway = shake(team, friend, beat)
   var pose = standing(friend, at(tower_x, feet))
   pose.gaze = 0.5
-  pose.hip += at(shake - 3.0, -min(F64(team.load(friend)) / 25.0, 7.0))
-  pose.neck.x += shake * 0.4
+  pose.hip += at(sway - 3.0, -min(F64(team.load(friend)) / 25.0, 7.0))
+  pose.neck.x += sway * 0.4
   pose.left_hand = at(3.0, pose.neck.y - 14.0)
   pose.right_hand = at(5.0, pose.neck.y + 20.0)
   pose

@@ -1,5 +1,5 @@
 import test_tabs { BrowserTab, css, wait }
-import /site/src/helpers { color_in_scene, is_on, pixel_of, stack_up, start_round }
+import /site/src/helpers { color_in_scene, is_on, load_the_base, pixel_of, stack_up, start_round }
 
 with test_tabs
 
@@ -49,6 +49,33 @@ test "the base's bar is filled as far as his load is of his strength" {
   // 76 kg of about 258 fills 27 of the bar's 92 pixels, which start 30 cm from the pole.
   expect color_in_scene(tab, 30.0 + 23.0, 129.5) == 0x8fd482
   expect color_in_scene(tab, 30.0 + 31.0, 129.5) == 0xfffaf0
+}
+
+test "two anchors stand to either side of the base, and each of the three has a bar" {
+  set_time_limit(2m)
+  tab = start_round()
+  load_the_base(tab)
+  tab.click("Anchor, Wayan")
+  wait(1s)
+  tab.click("Anchor, Ujang")
+  wait(2s)
+  shirts = [(-118.0, 58.0), (-45.0, 84.0), (50.0, 68.0)]
+  expect shirts.map(((x, y)) => color_in_scene(tab, x, y)) == [0xffd93b, 0xe8453c, 0x3b9be8]
+
+  // The bars start 100 pixels apart, and each is a little under a third full.
+  for start in [-179.0, -79.0, 21.0] {
+    expect color_in_scene(tab, start + 22.0, -18.5) == 0x8fd482
+    expect color_in_scene(tab, start + 36.0, -18.5) == 0xfffaf0
+  }
+}
+
+test "an anchor has a bar even when there's nothing to bear" {
+  tab = start_round()
+  stack_up(tab, ["Bambang"])
+  expect color_in_scene(tab, 57.0, -18.5) != 0xfffaf0
+  tab.click("Anchor, Wayan")
+  wait(2s)
+  expect color_in_scene(tab, 57.0, -18.5) == 0xfffaf0
 }
 
 fn click_in_scene(tab: BrowserTab, x: F64, y: F64) {
