@@ -1,4 +1,5 @@
 // How each friend moves in one tick. Speeds are in centimeters a tick.
+import ./climber { Climber }
 import ./friends { Friend }
 import ./headroom { fits, leaves_room_for_swaps }
 import ./team { Team }
@@ -47,6 +48,13 @@ spec fn restores_nobody(before: Team, after: Team) -> Bool {
   }
 }
 
+// Moving makes nobody an anchor who hadn't been told to be one.
+spec fn recruits_nobody(before: Team, after: Team) -> Bool {
+  every friend: Friend {
+    before.is_told_to_anchor(friend) or not after.is_told_to_anchor(friend)
+  }
+}
+
 // Another's move can only change someone's place in the stack.
 spec fn is_left_alone(before: Team, after: Team, friend: Friend) -> Bool {
   after.climber(friend) == before.climber(friend)
@@ -64,7 +72,11 @@ pub fn move_team(edit team: Team, slipping: [Friend], pole_height: Int) {
   }
 
   claim team.grease == old team.grease and team.has_worked_no_longer_than(old team)
-  claim restores_nobody(old team, team)
+  claim restores_nobody(old team, team) and recruits_nobody(old team, team)
+  claim every friend: Friend {
+    team.tower.base() is not none or not team.is_told_to_anchor(friend)
+  }
+
   claim every friend: Friend {
     slipping.has(friend) or keeps_falling(old team, team, friend)
   }
@@ -101,6 +113,13 @@ pub fn move_team(edit team: Team, slipping: [Friend], pole_height: Int) {
 }
 
 fn dismiss_anchors(edit team: Team) {
+  claim team.tower == old team.tower and team.grease == old team.grease
+  claim every friend: Friend {
+    was = old team.climber(friend)
+    resting = Climber { ..was, order: :rest, ticks: 0, has_arrived: false }
+    team.climber(friend) == if old team.is_told_to_anchor(friend) { resting } else { was }
+  }
+
   for friend in Friend.all {
     if team.is_told_to_anchor(friend) { team.climber(friend).begin(:rest) }
   }
@@ -116,7 +135,7 @@ fn advance(edit team: Team, friend: Friend, pole_height: Int) {
   }
 
   claim team.grease == old team.grease and team.has_worked_no_longer_than(old team)
-  claim restores_nobody(old team, team)
+  claim restores_nobody(old team, team) and recruits_nobody(old team, team)
   claim keeps_falling(old team, team, friend)
   claim every other: Friend { other == friend or is_left_alone(old team, team, other) }
   claim if old team.climber(friend).order is not :swap(_) {

@@ -32,6 +32,11 @@ pub fn rub(edit team: Team, friend: Friend) {
     or team.grease.bands.sum() < old team.grease.bands.sum()
   claim has_wiped_if_sliding(old team, team, friend)
 
+  // An anchor neither wipes the pole nor gets any cleaner.
+  claim if old team.footing(friend) is :anchor {
+    team.grease.bands == old team.grease.bands and team.grease.ground == old team.grease.ground
+  }
+
   is_wiping = team.climber(friend).order is :wipe
   match team.tower.place(friend) {
     :ground if is_wiping => team.grease.scrub(friend)

@@ -85,7 +85,7 @@ pub proof fn cleaning_never_hurts(clean: Team, dirty: Team, friend: Friend) {
   claim clean.grip(friend) >= dirty.grip(friend)
 
   spec footing = clean.footing(friend)
-  prove dirty.footing(friend) == footing
+  prove dirty.climber(friend).hold(dirty.footing(friend)) == dirty.climber(friend).hold(footing)
   proof climber.fresh_and_braced_is_best(
     clean.climber(friend),
     dirty.climber(friend),
@@ -181,6 +181,9 @@ pub fn Team.legs_with_anchors(self, base: Friend) -> Int {
 
 // What someone takes off the base, which is nothing unless they're an anchor.
 fn Team.share(self, friend: Friend, base: Friend) -> Int {
+  claim 0 <= result <= @load_alone(base)
+  claim never panics
+
   if @footing(friend) is not :anchor { return 0 }
   @load_alone(base) * friend.legs / @legs_with_anchors(base)
 }
@@ -195,6 +198,8 @@ pub fn Team.load(self, friend: Friend) -> Int {
   }
 
   claim if Friend.all.all(other => @footing(other) is not :anchor) { result == @load_alone(friend) }
+
+  claim never panics
 
   base = @tower.base() else return 0
   if @footing(friend) is :anchor { return @share(friend, base) }
@@ -303,6 +308,8 @@ pub proof fn weight_passes_down(team: Team, level: Int) {
   claim borne >= passed
   claim if Friend.all.all(other => team.footing(other) is not :back) { borne == passed }
 
+  if level == 0 { shares_add_up(team, lower) }
+  prove borne == team.load_alone(lower) and team.load(upper) == team.load_alone(upper)
   prove pressure(team, upper, lower) == upper.weight - team.friction(upper)
   prove pressure(team, upper, upper) == 0
   prove every other: Friend { pressure(team, other, lower) >= pressure(team, other, upper) }
