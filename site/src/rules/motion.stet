@@ -81,6 +81,16 @@ pub fn move_team(edit team: Team, slipping: [Friend], pole_height: Int) {
     slipping.has(friend) or keeps_falling(old team, team, friend)
   }
 
+  claim every friend: Friend {
+    if old team.footing(friend) is :anchor and not slipping.has(friend) {
+      if team.tower.stack.is_empty() {
+        team.footing(friend) is :ground and team.climber(friend).order is :rest
+      } else {
+        team.footing(friend) is :anchor
+      }
+    }
+  }
+
   claim if old is_nobody_swapping(team) {
     every friend: Friend { is_no_leap(old team, team, friend) }
   }
@@ -93,6 +103,10 @@ pub fn move_team(edit team: Team, slipping: [Friend], pole_height: Int) {
       } else {
         is_left_alone(before, team, other)
       }
+    }
+
+    invariant every other: Friend {
+      before.footing(other) is not :anchor or team.footing(other) is :anchor
     }
 
     invariant if is_nobody_swapping(before) {
@@ -137,6 +151,7 @@ fn advance(edit team: Team, friend: Friend, pole_height: Int) {
   claim team.grease == old team.grease and team.has_worked_no_longer_than(old team)
   claim restores_nobody(old team, team) and recruits_nobody(old team, team)
   claim keeps_falling(old team, team, friend)
+  claim if old team.footing(friend) is :anchor { team.footing(friend) is :anchor }
   claim every other: Friend { other == friend or is_left_alone(old team, team, other) }
   claim if old team.climber(friend).order is not :swap(_) {
     is_no_leap(old team, team, friend) and every other: Friend {

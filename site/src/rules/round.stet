@@ -73,6 +73,15 @@ pub fn Round.call_it_a_day(edit self) {
 pub fn Round.can_order(self, friend: Friend, order: Order) -> Bool {
   claim never panics
 
+  // Anyone on the ground can anchor for a base, unless two others are doing so or on their way.
+  claim if order is :anchor {
+    result
+      == (not @is_over()
+        and @team.tower.place(friend) is :ground
+        and @team.tower.stack.size > 0
+        and (@team.is_told_to_anchor(friend) or @team.count_told_to_anchor() < 2))
+  }
+
   if @is_over() { return false }
 
   tower = @team.tower
@@ -224,6 +233,17 @@ pub fn Round.tick(edit self) {
     every friend: Friend { motion.keeps_falling(old @team, @team, friend) }
   }
 
+  // Nothing but a fall or the loss of the base takes an anchor from their post.
+  claim every friend: Friend {
+    if old @team.footing(friend) is :anchor and not @team.is_falling(friend) {
+      if @team.tower.stack.is_empty() {
+        @team.footing(friend) is :ground and @team.climber(friend).order is :rest
+      } else {
+        @team.footing(friend) is :anchor
+      }
+    }
+  }
+
   // Each failed attempt wipes a little more grease away.
   claim if not old @is_over() {
     every friend: Friend { rubbing.has_wiped_if_sliding(old @team, @team, friend) }
@@ -280,6 +300,7 @@ fn Round.untie_prizes(edit self, knots: [Int?]) {
     (was, now) = (old @team.climber(friend), @team.climber(friend))
     now.legs == was.legs
       and now.arms == was.arms
+      and (was.order is :grab or now == was)
       and (now.order == was.order or (was.order is :grab and now.order is :brace))
   }
 
@@ -372,6 +393,7 @@ spec fn has_worked_a_tick(before: Team, after: Team, friend: Friend) -> Bool {
   (was, now) = (before.climber(friend), after.climber(friend))
   now.order == was.order
     and now.ticks == was.ticks + 1
+    and now.has_arrived == was.has_arrived
     and (not before.is_falling(friend) or (now.legs == was.legs and now.arms == was.arms))
     and has_tired_if_hanging(before, after, friend)
 }
