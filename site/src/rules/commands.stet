@@ -18,6 +18,8 @@ pub table Command | title: Str | about: Str {
 // Who has to do what, or none if the command can't be given now. A swap can be asked of either of
 // the two friends, and the other is chosen to suit, unless a helper has already set off.
 pub fn call_for(round: Round, friend: Friend, command: Command) -> (Friend, Order)? {
+  claim never panics
+  claim terminates
   claim if result is some((who, order)) { round.can_order(who, order) }
 
   // A card's swap always involves that friend, and its other buttons command nobody else.

@@ -278,6 +278,7 @@ pub fn Round.tick(edit self) {
 
   if @is_over() { return }
 
+  spec before = @team
   slipping = Friend.all.filter(friend => @team.slip(friend) is not none)
   knots = Friend.all.map(friend => @knot_of(friend))
   @untie_prizes(knots)
@@ -286,6 +287,20 @@ pub fn Round.tick(edit self) {
   @falls += slipping.size
   @ticks += 1
   @start_on_new_knots(knots)
+
+  proof anchors_never_multiply(before, @team)
+}
+
+// A tick adds no anchor, and leaves none without a base.
+proof fn anchors_never_multiply(before: Team, after: Team) {
+  require every friend: Friend {
+    if after.is_told_to_anchor(friend) {
+      before.is_told_to_anchor(friend) and after.tower.stack.size > 0
+    }
+  }
+
+  claim after.count_told_to_anchor()
+    <= if after.tower.stack.is_empty() { 0 } else { before.count_told_to_anchor() }
 }
 
 // Whoever is grabbing works at the knot that they had when the tick began, and braces when there's

@@ -86,6 +86,8 @@ pub proof fn cleaning_never_hurts(clean: Team, dirty: Team, friend: Friend) {
 
   spec footing = clean.footing(friend)
   prove dirty.climber(friend).hold(dirty.footing(friend)) == dirty.climber(friend).hold(footing)
+
+  // Fresher arms hold at least as much.
   proof climber.fresh_and_braced_is_best(
     clean.climber(friend),
     dirty.climber(friend),
