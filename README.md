@@ -64,7 +64,8 @@ on each pole is kept in the browser.
   and two who hang pass through each other.
 - **An order with no stripes can still end in a fall.** Stripes warn of a slip at once, and of a swap
   that's too heavy for the helper's legs or for those who share the base's load with an anchor.
-  Sending Bambang up a tower of Dewi and Agus isn't striped, and brings all three down.
+  Sending Bambang up a tower of Dewi and Agus isn't striped, and brings all three down. Nor is
+  sending an anchor who's too tired for their share.
 - **A swap takes no time** once the helper is there. It moves those above by up to 26 cm at once.
 - **Reach is measured from the pole,** on the tower's back as in the stack, so someone there can lean
   across a friend to a prize on the far side.
@@ -79,21 +80,30 @@ them.
 ### Proved, for any orders at any time
 
 - **Load.** The load on someone in the stack is the weight of everyone who stands above them or is
-  climbing over them, less what friction carries for each of those. Friction carries something just
-  for those who brace, and never more than their grip or their own weight. Someone who hangs from
-  the pole alone weighs on nobody.
+  climbing over them, less what friction carries for each of those. Only a base who has anchors
+  bears less. Friction carries something just for those who brace, and never more than their grip or
+  their own weight. Someone who hangs from the pole alone weighs on nobody.
+- **Anchors.** The loads on the base and the anchors add up to exactly what the base would have borne
+  alone, and none is negative. An anchor's share is in proportion to their fresh legs, rounded down.
+  Anyone on the ground may anchor for a base while there's a place, and there are never more than
+  two, counting any on their way, or any without a base. A tick only takes an anchor from their post
+  if they fall, or if the base is gone and they go back to resting. An anchor needs no grip, passes
+  nothing to the pole, and neither wipes it nor rubs any grease off. Their strength and their rates
+  of tiring are those of a braced base. The helper who's found for a tired friend is never an anchor,
+  or on the way to be one.
 - **Weight passes down.** Each friend in the stack stands on the ground or on the shoulders
   underneath, and passes down their weight and their load, less their own friction. That's all that
-  the one underneath bears, unless someone is on the tower's back.
+  the one underneath bears, with any anchors, unless someone is on the tower's back.
 - **Slips.** In a tick of the round, someone starts to fall exactly when their load is more than
-  their strength, or the grip that they need is more than they have. Nothing else starts a fall.
-  Each fall is counted once, goes all the way down, and costs some of whatever stamina is left.
+  their strength, or the grip that they need is more than they have. Nothing else starts a fall, for
+  anchors either. Each fall is counted once, goes all the way down, and costs some of whatever
+  stamina is left.
 - **Strength and grip.** Everyone who's holding on above the ground needs some grip, and someone
   who's hanging needs their whole weight, and tires their arms in every tick. Full strength takes
-  fresh legs and a brace. A full hug takes fresh arms, and is loosened by wiping, grabbing or
-  resting in the stack. Tiredness never adds to strength or grip, and grease never adds to grip. An
-  even coat gives the same grip at any height, right to the top. On the ground or in the stack,
-  resting restores legs and arms at a higher rate than any other order.
+  fresh legs, and an order to brace or anchor. A full hug takes fresh arms, and is loosened by
+  wiping, grabbing or resting in the stack. Tiredness never adds to strength or grip, and grease
+  never adds to grip. An even coat gives the same grip at any height, right to the top. On the ground
+  or in the stack, resting restores legs and arms at a higher rate than any other order.
 - **Orders.** An order that's allowed is taken up, by that friend alone. By itself it moves nobody,
   no grease and no prize, and changes nobody's stamina. Pressing an order's button twice in the same
   tick does no more than pressing it once. A helper is found for a tired friend whenever someone is
@@ -115,8 +125,8 @@ them.
 - **The end.** Once a round is over, its team, prizes and clock stay as they are.
 - **Records.** A pole's best winnings are never lost or lowered by entering another round. Greater
   winnings become the record, and so does clearing the pole sooner.
-- **No crash in a round.** Starting one, giving an order and a tick never panic, and a tick always
-  ends.
+- **No crash in a round.** Starting one, finding a button's order, giving an order and a tick never
+  panic, and a tick always ends.
 
 ### Where the proofs stop
 
@@ -128,11 +138,13 @@ them.
   tested.
 - That a grabber's time on a knot builds up is only tested. So are who counts as free to help, and
   that Swap sends the helper who was found.
+- The claims on anchors tell who has arrived by `Team.footing`, as the code does. That the run-up is
+  as long as a climber's, and that they then arrive, is only tested.
 - The claims read heights and places through `Tower.feet`, `Tower.place` and `Tower.top`, and the
   friends' and prizes' sizes from their tables, as the code does. Tests check them on examples.
-- A claim says nothing about a call that panics. That's ruled out for the three calls above, as long
+- A claim says nothing about a call that panics. That's ruled out for the four calls above, as long
   as memory lasts, and no proof assumes that a function which it calls returns. It isn't ruled out
-  for the coach, the choice of who swaps, the ledger's figures, the records, the wording or the
+  for the coach, the stripes, the ledger's figures, the records, the wording or the
   drawing. Their sums and indexes are checked at run time.
 - Nothing is proved about the page's vars, views or storage.
 
@@ -140,14 +152,16 @@ them.
 
 - The amounts: how much strength, grip and stamina each order, load, coat of grease and fall gives
   or takes, how fast people move, and how much grease comes off or seeps onto hands.
-- Which orders are allowed where, how a swap goes, and who is chosen for one. A swap can move those
-  above it at once, by the difference in the two friends' heights.
+- Which orders besides Anchor are allowed where, how a swap goes, and who is chosen for one.
+- That orders with no Anchor among them give the same round as before there were anchors. Six whole
+  rounds of random presses are compared with a record of how they went then, stripes included.
 - That half by value earns the second star, and which orders are striped as reckless.
 - That each pole can be cleared. The tests play all three by following the tips. That's enough on
   the first pole. On the others it depends on your timing, and even a quick player can miss a prize.
-- That each tip has a button, whatever the player has done.
+- That each tip has a button, whatever the player has done, when the tips suggest Anchor, and that
+  they never call an anchor away if someone would slip for it.
 - What the page shows. Tests read back the figures on the cards, the ledger and the results, and
-  sample the canvas for the wiped pole, a climber, a prize, a bar and the photo.
+  sample the canvas for the wiped pole, a climber, the anchors, a prize, the bars and the photo.
 - That a new round shows nothing of the last, and that only the finished photo can be saved.
 - That records outlast a reload, and that of two tabs' rounds the better is kept. A browser has no
   lock on its storage, so a record can be lost if two tabs save within a few milliseconds.
