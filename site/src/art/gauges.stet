@@ -23,14 +23,14 @@ fn bars_of(round: Round, friend: Friend) -> List<Bar> {
   [load, grip].filter(bar => bar.demand > 0)
 }
 
-pub fn draw(pen: Pen, camera: Camera, round: Round, friend: Friend, pose: Pose) {
+pub fn draw(pen: Pen, camera: Camera, round: Round, friend: Friend, pose: Pose, is_paused: Bool) {
   bars = bars_of(round, friend)
   if bars.is_empty() { return }
 
   // A small picture only has room for the bars, and the cards have the numbers.
   has_words = camera.width >= 560.0
   (width, row) = if has_words { (92.0, 17.0) } else { (34.0, 9.0) }
-  pen.placed(place_for(camera, round, friend, pose, width), scale: 1.0 / camera.scale, () => {
+  pen.placed(place_for(camera, round, friend, pose, width, is_paused), scale: 1.0 / camera.scale, () => {
     height = F64(bars.size) * row + 2.0
     pen.box(at(-2.0, -height / 2.0), width + 4.0, height, "#2b1a14cc", rounding: 6.0)
     for i, bar in bars {
@@ -44,14 +44,14 @@ pub fn draw(pen: Pen, camera: Camera, round: Round, friend: Friend, pose: Pose) 
 }
 
 // The middle of the left edge of someone's bars, which are `width` pixels wide.
-fn place_for(camera: Camera, round: Round, friend: Friend, pose: Pose, width: F64) -> Point {
+fn place_for(camera: Camera, round: Round, friend: Friend, pose: Pose, width: F64, is_paused: Bool) -> Point {
   team = round.team
 
-  // Those who share the load have a row at their feet, clear of the notice that the game is paused.
+  // Those who share the load have a row under their feet, which rises to clear the pause's notice.
   if team.sharers().has(friend) {
     side = if team.footing(friend) is :anchor { anchor_side(team, friend) } else { 0.0 }
     x = tower_x + (side * (width + 8.0) - width / 2.0) / camera.scale
-    return at(x, max(-24.0, camera.bottom + 52.0 / camera.scale))
+    return at(x, if is_paused { max(-24.0, camera.bottom + 52.0 / camera.scale) } else { -24.0 })
   }
 
   y = pose.neck.y - 14.0

@@ -2,6 +2,7 @@
 import browser
 import /site/src/art/stage { Stage }
 import /site/src/game
+import /site/src/rules/friends { Friend }
 import /site/src/wording
 
 // Whether the canvas shows the finished photo, which is what would be saved.
@@ -40,7 +41,8 @@ pub view Scene() {
       last_frame = now
       catch_up()
       if game.is_running { @stage.advance(game.round, seconds) }
-      @stage.draw(canvas, game.round, if game.screen is :playing { game.selected } else { none })
+      selected: Friend? = if game.screen is :playing { game.selected } else { none }
+      @stage.draw(canvas, game.round, selected, game.is_paused)
       @is_photo_finished = @stage.is_photo_finished()
     }
   }
