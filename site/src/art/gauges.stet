@@ -30,21 +30,32 @@ pub fn draw(pen: Pen, camera: Camera, round: Round, friend: Friend, pose: Pose, 
   // A small picture only has room for the bars, and the cards have the numbers.
   has_words = camera.width >= 560.0
   (width, row) = if has_words { (92.0, 17.0) } else { (34.0, 9.0) }
-  pen.placed(place_for(camera, round, friend, pose, width, is_paused), scale: 1.0 / camera.scale, () => {
-    height = F64(bars.size) * row + 2.0
-    pen.box(at(-2.0, -height / 2.0), width + 4.0, height, "#2b1a14cc", rounding: 6.0)
-    for i, bar in bars {
-      corner = at(0.0, height / 2.0 - F64(i + 1) * row)
-      draw_bar(pen, bar, corner, width, row - 2.0)
-      if has_words {
-        label_bar(pen, bar, corner + at(0.0, row / 2.0 - 1.5), width)
+  pen.placed(
+    place_for(camera, round, friend, pose, width, is_paused),
+    scale: 1.0 / camera.scale,
+    () => {
+      height = F64(bars.size) * row + 2.0
+      pen.box(at(-2.0, -height / 2.0), width + 4.0, height, "#2b1a14cc", rounding: 6.0)
+      for i, bar in bars {
+        corner = at(0.0, height / 2.0 - F64(i + 1) * row)
+        draw_bar(pen, bar, corner, width, row - 2.0)
+        if has_words {
+          label_bar(pen, bar, corner + at(0.0, row / 2.0 - 1.5), width)
+        }
       }
-    }
-  })
+    },
+  )
 }
 
 // The middle of the left edge of someone's bars, which are `width` pixels wide.
-fn place_for(camera: Camera, round: Round, friend: Friend, pose: Pose, width: F64, is_paused: Bool) -> Point {
+fn place_for(
+  camera: Camera,
+  round: Round,
+  friend: Friend,
+  pose: Pose,
+  width: F64,
+  is_paused: Bool,
+) -> Point {
   team = round.team
 
   // Those who share the load have a row under their feet, which rises to clear the pause's notice.

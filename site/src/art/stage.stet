@@ -118,7 +118,13 @@ pub fn Stage.react(edit self, event: Event) {
 }
 
 // The gauges are only drawn while the player has someone selected.
-pub fn Stage.draw(self, canvas: HTMLCanvasElement, round: Round, selected: Friend?, is_paused: Bool) {
+pub fn Stage.draw(
+  self,
+  canvas: HTMLCanvasElement,
+  round: Round,
+  selected: Friend?,
+  is_paused: Bool,
+) {
   camera = Camera(@shot, F64(max(canvas.client_width, 1)), F64(max(canvas.client_height, 1)))
   pen = camera.pen_for(canvas) else return
   landscape.draw(pen, camera, @time, @dusk)
@@ -133,7 +139,10 @@ pub fn Stage.draw(self, canvas: HTMLCanvasElement, round: Round, selected: Frien
   })
 
   if selected is some(chosen) {
-    for i, friend in Friend.all { gauges.draw(pen, camera, round, friend, @poses[i], is_paused) }
+    for i, friend in Friend.all {
+      gauges.draw(pen, camera, round, friend, @poses[i], is_paused)
+    }
+
     gauges.mark_selected(pen, @poses[Int(chosen)], @time)
   }
 
