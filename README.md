@@ -10,6 +10,12 @@ It's written in Stet, whose pages are experimental. It has only been tried in Ch
     stet prove
     stet test           # the page's tests need Chromium
 
+## Open question for the owner
+
+**Can hands be wiped on a soaked shirt?** A shirt holds 320 g at most, and a long wipe fills both it
+and the hands. Today a rest still cleans those hands, and what the shirt can't take drops to the
+ground, as in a slide. They could stay greasy instead, but then five seconds wouldn't always do.
+
 ## How to play
 
 Pick one of three poles, and give orders from the friends' cards. Or pick a friend with the keys
@@ -21,7 +27,7 @@ pole, tips light up a good next move.
 | Climb | Goes up to the top of the tower. From the top, shins on up the pole alone |
 | Brace | Locks the knees and hugs the pole, which then takes some of the weight. It tires the arms |
 | Wipe | Rubs the pole's grease onto a shirt. On the ground, rubs the shirt and hands clean |
-| Rest | Recovers, with a looser grip. Someone who's hanging slides back to the shoulders |
+| Rest | Recovers, with a looser grip. In the stack, wipes the hands on the shirt. Someone who's hanging slides back to the shoulders |
 | Grab | Unties the most valuable prize in reach, and starts afresh if that becomes another one |
 | Swap | Changes a tired friend in the tower for one from the ground |
 | Down | Slides to the ground. Anyone above has to hang on alone |
@@ -30,6 +36,12 @@ pole, tips light up a good next move.
 Stack the heaviest first, and wipe before the weight comes on. When someone slips, those above are
 left hanging by their own grip, and whoever slides down takes grease with them, so the next attempt
 is easier. A soaked shirt can wipe no more, and what it scrapes off in a slide drops to the ground.
+
+Grease seeps from a shirt onto the hands, where it costs up to a quarter of the grip. A friend who
+rests in the stack, the base included, wipes 120 mg a tick back onto their own shirt, and nothing
+seeps meanwhile. What a soaked shirt can't take drops to the ground. So five seconds' rest cleans any
+hands, and they stay clean until the friend takes another order or leaves the stack. Resting on the
+ground, on the tower's back or while hanging cleans nothing.
 
 Winning anything earns a star, half by value earns two, and everything earns three. Your best round
 on each pole is kept in the browser.
@@ -66,6 +78,7 @@ on each pole is kept in the browser.
   that's too heavy for the helper's legs or for those who share the base's load with an anchor.
   Sending Bambang up a tower of Dewi and Agus isn't striped, and brings all three down. Nor is
   sending an anchor who's too tired for their share.
+- **The tips don't use anchors for a tower that has room for all six,** as on the Independence Cup.
 - **A swap takes no time** once the helper is there. It moves those above by up to 26 cm at once.
 - **Reach is measured from the pole,** on the tower's back as in the stack, so someone there can lean
   across a friend to a prize on the far side.
