@@ -217,15 +217,25 @@ fn figures(round: Round, buttons: [Command]) -> List<Int> {
   all
 }
 
+fn rouse_the_stack(edit round: Round) {
+  for friend in copy round.team.tower.stack {
+    if round.team.climber(friend).order is :rest { round.give(friend, :brace) }
+  }
+}
+
 // Presses buttons at random for a whole round, and boils down all that happened to one number.
-fn fingerprint(pole: Pole, seed: u64) -> Int {
+fn fingerprint(pole: Pole, seed: u64, lets_stack_rest: Bool = true) -> Int {
   buttons: List<Command> = [:climb, :brace, :wipe, :rest, :grab, :swap, :down]
   var round = Round(pole), dice = random.new(seed), digest = 0
   while not round.is_over() {
     if round.team.tower.stack.is_empty() { build(edit round, [:bambang, :butet, :wayan]) }
     (friend, button) = (Friend.all[dice.below(6)], buttons[dice.below(7)])
     if call_for(round, friend, button) is some((who, order)) { round.give(who, order) }
-    for _ in 0..=dice.below(20) { round.tick() }
+    for _ in 0..=dice.below(20) {
+      if not lets_stack_rest { rouse_the_stack(edit round) }
+      round.tick()
+    }
+
     for figure in figures(round, buttons) { digest = (digest * 31 + figure) % 1_000_000_007 }
   }
 
@@ -236,4 +246,12 @@ fn fingerprint(pole: Pole, seed: u64) -> Int {
 test "orders with no Anchor among them give the same rounds as they always have" {
   expect Pole.all.map(pole => fingerprint(pole, 1)) == [114_999_015, 559_874_283, 140_028_543]
   expect Pole.all.map(pole => fingerprint(pole, 2)) == [124_805_072, 91_852_225, 385_872_239]
+}
+
+// These numbers were recorded before a rest wiped anyone's hands.
+test "rounds in which nobody rests in the stack go as they always have" {
+  expect Pole.all.map(pole => fingerprint(pole, 1, lets_stack_rest: false))
+    == [579_363_840, 785_684_636, 962_852_856]
+  expect Pole.all.map(pole => fingerprint(pole, 2, lets_stack_rest: false))
+    == [28_854_682, 137_084_995, 581_300_596]
 }
