@@ -1,5 +1,5 @@
-// Where the grease is. It moves from the pole to shirts, from shirts to hands, and from both to the
-// ground. None is ever made or lost.
+// Where the grease is. It moves from the pole to shirts, between shirts and hands, and from both to
+// the ground. None is ever made or lost.
 import ./friends { Friend, team_size }
 
 pub type Milligrams = Int where it >= 0
@@ -104,6 +104,16 @@ pub fn Grease.seep(edit self, friend: Friend) {
   amount = min(@on_shirt(friend) / seepage_divisor, max(hands_capacity - @on_hands(friend), 0))
   @shirts[Int(friend)] -= amount
   @hands[Int(friend)] += amount
+}
+
+// Wipes a little off the hands and onto their own shirt. What a soaked shirt can't take drops to
+// the ground.
+pub fn Grease.wipe_hands(edit self, friend: Friend) {
+  amount = min(@on_hands(friend), 120)
+  soaked_up = min(amount, shirt_capacity - @on_shirt(friend))
+  @hands[Int(friend)] -= amount
+  @shirts[Int(friend)] += soaked_up
+  @ground += amount - soaked_up
 }
 
 // Wrings a little out of a shirt, and rubs a little off the hands, into the dust.

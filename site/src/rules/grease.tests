@@ -1,3 +1,11 @@
+// The same grease, with this much more on a friend who was clean.
+pub fn smeared(grease: Grease, friend: Friend, shirt: Milligrams, hands: Milligrams) -> Grease {
+  var all_shirts = copy grease.shirts, all_hands = copy grease.hands
+  all_shirts[Int(friend)] += shirt
+  all_hands[Int(friend)] += hands
+  Grease { ..grease, shirts: all_shirts, hands: all_hands, total: grease.total + shirt + hands }
+}
+
 test "wiping moves grease from one band to the wiper's shirt" {
   var grease = Grease([5000, 7000])
   grease.wipe(1, :dewi, 3000)

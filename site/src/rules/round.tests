@@ -1,4 +1,5 @@
-import ./grease { shirt_capacity }
+import ./climber { Footing }
+import ./grease { shirt_capacity, smeared }
 import ./tower { Place }
 
 pub fn run(edit round: Round, seconds: Int) {
@@ -556,4 +557,98 @@ test "when the base's legs give way, an anchor who could bear their share doesn'
   round.tick()
   expect round.team.is_falling(:bambang) and round.falls == 1
   expect round.team.footing(:wayan) == :ground and round.team.climber(:wayan).order == :rest
+}
+
+// Butet braces on Bambang, and one friend has this much grease on them.
+fn two_high(greasy: Friend, shirt: Int, hands: Int) -> Round {
+  var round = Round(:lane)
+  build(edit round, [:bambang, :butet])
+  round.team.grease = smeared(round.team.grease, greasy, shirt, hands)
+  round
+}
+
+fn hands_and_shirt(round: Round, friend: Friend) -> (Int, Int) {
+  (round.team.grease.on_hands(friend), round.team.grease.on_shirt(friend))
+}
+
+test "a rest in the stack wipes the hands on the shirt, and they stay clean until it ends" {
+  var round = two_high(:butet, 160_000, 10_000)
+  round.give(:butet, :rest)
+  expect round.team.grip(:butet) == 15
+  round.tick()
+  expect hands_and_shirt(round, :butet) == (9880, 160_120)
+  for _ in 1..20 { round.tick() }
+  expect hands_and_shirt(round, :butet) == (7600, 162_400) and round.team.grip(:butet) == 17
+  for _ in 20..83 { round.tick() }
+  expect hands_and_shirt(round, :butet) == (40, 169_960)
+  round.tick()
+  expect hands_and_shirt(round, :butet) == (0, 170_000) and round.team.grip(:butet) == 21
+  run(edit round, 5)
+  expect hands_and_shirt(round, :butet) == (0, 170_000) and round.team.grip(:butet) == 21
+
+  round.give(:butet, :brace)
+  run(edit round, 1)
+  expect hands_and_shirt(round, :butet) == (200, 169_800) and round.falls == 0
+}
+
+test "the base wipes their hands too" {
+  var round = two_high(:bambang, 160_000, 10_000)
+  round.give(:bambang, :rest)
+  run(edit round, 1)
+  expect hands_and_shirt(round, :bambang) == (7600, 162_400) and round.falls == 0
+}
+
+test "the shirt still seeps for an anchor, and in a rest on the ground or the tower's back" {
+  (footing, place, order) = each(
+    (Footing.ground, Place.ground, Order.rest),
+    (Footing.anchor, Place.ground, Order.anchor),
+    (Footing.back, Place.clinging(100), Order.rest),
+  )
+  var round = two_high(:wayan, 170_000, 5000)
+  round.team.tower.move(:wayan, place)
+  round.give(:wayan, order)
+  run(edit round, 1)
+  expect round.team.footing(:wayan) == footing and round.falls == 0
+  expect hands_and_shirt(round, :wayan) == (5200, 169_800)
+}
+
+test "the shirt seeps again as soon as a resting friend is left hanging, or is swapped out" {
+  (helper, order) = each((Friend.bambang, Order.down), (Friend.agus, Order.swap(:butet)))
+  var round = two_high(:butet, 160_000, 1000)
+  round.give(:butet, :rest)
+  run(edit round, 1)
+  round.give(helper, order)
+  while round.team.footing(:butet) is :stack { round.tick() }
+  expect round.team.grease.on_hands(:butet) == 0 and round.team.climber(:butet).order == :rest
+  round.tick()
+  expect round.team.grease.on_hands(:butet) == 10
+}
+
+test "hands fill a nearly soaked shirt first, and only the rest drops to the ground" {
+  var round = two_high(:butet, 319_830, 10_000)
+  round.give(:butet, :rest)
+  round.tick()
+  expect hands_and_shirt(round, :butet) == (9880, 319_950) and round.team.grease.ground == 0
+  round.tick()
+  expect hands_and_shirt(round, :butet) == (9760, 320_000) and round.team.grease.ground == 70
+}
+
+test "five seconds' rest cleans the hands of someone who has wiped until their shirt is soaked" {
+  var round = Round(:square)
+  build(edit round, [:butet])
+  round.give(:butet, :wipe)
+  run(edit round, 15)
+  round.give(:butet, :down)
+  run(edit round, 1)
+  build(edit round, [:bambang, :butet])
+  round.give(:butet, :wipe)
+  run(edit round, 20)
+  expect hands_and_shirt(round, :butet) == (10_000, 320_000)
+
+  before = copy round.team.grease
+  round.give(:butet, :rest)
+  run(edit round, 5)
+  expect hands_and_shirt(round, :butet) == (0, 320_000) and round.falls == 0
+  expect round.team.grease.ground == before.ground + 10_000
+  expect round.team.grease.bands == before.bands
 }

@@ -47,7 +47,11 @@ pub fn rub(edit team: Team, friend: Friend) {
     else => {}
   }
 
-  team.grease.seep(friend)
+  if team.footing(friend) is :stack and team.climber(friend).order is :rest {
+    team.grease.wipe_hands(friend)
+  } else {
+    team.grease.seep(friend)
+  }
 }
 
 // Whoever slides down leaves the pole cleaner where they were, whatever state their shirt is in.
