@@ -1,5 +1,5 @@
 import test_tabs { BrowserTab, css, wait }
-import ./helpers { is_on, load_the_base, stack_up, start_round, text_of }
+import ./helpers { is_on, load_the_base, meter, stack_up, start_round, text_of }
 
 with test_tabs
 
@@ -8,11 +8,6 @@ fn force(tab: BrowserTab, id: Str, label: Str) -> (Int, Int) {
   badges = tab.texts(css("#{id} .force")).filter_map(badge => badge.strip_prefix("{label} "))
   (demand, limit) = badges[0].cut('/')
   (demand.to_int() else panic("no demand"), limit?.to_int() else panic("no limit"))
-}
-
-fn meter(tab: BrowserTab, id: Str, label: Str) -> Int {
-  value = tab.attribute(css("#{id} [aria-label={label}]"), "aria-valuenow")
-  value?.to_int() else panic("no meter")
 }
 
 test "each card shows the weight above, less what the pole carries for those who brace" {
@@ -100,6 +95,16 @@ test "wiping fills a shirt and improves the grip, and wiping on the ground empti
   tab.click("Wipe, Butet")
   wait(4s)
   expect meter(tab, "butet", "Shirt") == 0 and meter(tab, "butet", "Hands") == 0
+}
+
+test "Rest's tooltip and the help say that it wipes the hands" {
+  tab = start_round()
+  tab.hover("Rest, Bambang")
+  wait(1s)
+  expect text_of(tab, "[role=tooltip]").contains("In the stack, wipe the hands on the shirt.")
+  tab.click("How to play")
+  expect text_of(tab, ".help dd").contains("In the stack, wipe the hands on the shirt.")
+  expect text_of(tab, ".help p").contains("five seconds' rest in the stack wipes them clean")
 }
 
 test "an order that's striped as reckless does bring someone down" {

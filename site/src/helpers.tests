@@ -23,6 +23,11 @@ pub fn is_on(tab: BrowserTab, button: Str) -> Bool {
 
 pub fn text_of(tab: BrowserTab, selector: Str) -> Text { tab.texts(css(selector)).join(" ") }
 
+pub fn meter(tab: BrowserTab, id: Str, label: Str) -> Int {
+  value = tab.attribute(css("#{id} [aria-label={label}]"), "aria-valuenow")
+  value?.to_int() else panic("no meter")
+}
+
 // The pixel that's `x` centimeters to the right of the first pole, and `y` above the ground.
 pub fn pixel_of(tab: BrowserTab, x: F64, y: F64) -> (F64, F64) {
   // The canvas's height shows 795 cm, from 85 cm below the ground.

@@ -8,7 +8,7 @@ pub table Command | title: Str | about: Str {
   climb           | "Climb"    | "Go up to the top of the tower. From the top, shin on up the pole alone."
   brace           | "Brace"    | "Lock the knees and hug the pole, so that it takes some weight. This tires the arms."
   wipe            | "Wipe"     | "Rub the pole's grease onto a shirt. On the ground, rub the shirt and hands clean."
-  rest            | "Rest"     | "Recover, with a looser grip. Someone who's hanging slides back to the shoulders."
+  rest            | "Rest"     | "Recover, with a looser grip. In the stack, wipe the hands on the shirt. Someone who's hanging slides back to the shoulders."
   grab            | "Grab"     | "Untie the best prize that's in reach."
   swap            | "Swap"     | "Change a tired friend in the tower for a fresh one from the ground."
   down            | "Down"     | "Slide to the ground. Anyone above has to hang on alone."

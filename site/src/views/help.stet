@@ -45,7 +45,8 @@ pub view Help() {
       "slip, and stays until you give them another order or the tower has no base."
     </p>
     <p>
-      "Grease that's wiped onto a shirt seeps onto the hands, so send wipers down to clean up. "
+      "Grease that's wiped onto a shirt seeps onto the hands, and five seconds' rest in the stack "
+      "wipes them clean again. To clean a shirt, send its wearer down to wipe. "
       "A fall wipes the pole too. A striped button is likely to make someone slip, and an order with "
       "no stripes can still end in a fall."
     </p>

@@ -1,5 +1,5 @@
 import test_tabs { BrowserTab, css, wait }
-import /site/src/helpers { stack_up, start_round, text_of }
+import /site/src/helpers { meter, stack_up, start_round, text_of }
 
 with test_tabs
 
@@ -25,6 +25,25 @@ test "the ledger follows the grease from the pole to the ground, and always adds
   wait(3s)
   cleaned = grams(tab)
   expect cleaned.sum() == 954 and cleaned[1..3] == [0, 0] and cleaned[3] > 80
+}
+
+test "the ledger and the meters follow the grease from a resting friend's hands to their shirt" {
+  set_time_limit(2m)
+  tab = start_round()
+  stack_up(tab, ["Bambang", "Butet"])
+  tab.click("Wipe, Butet")
+  wait(5s)
+  tab.click("Brace, Butet")
+  wait(20s)
+  [pole, shirts, hands, ground] = grams(tab) else panic("no ledger")
+  expect hands == 3
+  expect (meter(tab, "butet", "Shirt"), meter(tab, "butet", "Hands")) == (34, 29)
+
+  tab.click("Rest, Butet")
+  wait(2s)
+  expect grams(tab) == [pole, shirts + 3, 0, ground]
+  expect (meter(tab, "butet", "Shirt"), meter(tab, "butet", "Hands")) == (35, 0)
+  expect tab.name_of(css("#scene")).ends_with("From the ground up: Bambang, Butet")
 }
 
 test "the selected friend's load is spelled out" {
