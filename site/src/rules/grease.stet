@@ -109,6 +109,10 @@ pub fn Grease.seep(edit self, friend: Friend) {
 // Wipes a little off the hands and onto their own shirt. What a soaked shirt can't take drops to
 // the ground.
 pub fn Grease.wipe_hands(edit self, friend: Friend) {
+  claim @on_hands(friend) == max(old @on_hands(friend) - 120, 0)
+  claim @ground == old @ground or @on_shirt(friend) == shirt_capacity
+  claim @bands == old @bands and spares_others(old self, self, friend)
+
   amount = min(@on_hands(friend), 120)
   soaked_up = min(amount, shirt_capacity - @on_shirt(friend))
   @hands[Int(friend)] -= amount

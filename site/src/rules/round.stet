@@ -254,6 +254,17 @@ pub fn Round.tick(edit self) {
     every friend: Friend { rubbing.has_wiped_if_able(old @team, @team, friend) }
   }
 
+  // A rest in the stack wipes the hands, and never makes them greasier, whatever the others do.
+  claim if not old @is_over() {
+    every friend: Friend { rubbing.has_wiped_hands_if_resting(old @team, @team, friend) }
+  }
+
+  claim every friend in old @team.tower.stack {
+    if old @team.climber(friend).order is :rest {
+      @team.grease.on_hands(friend) <= old @team.grease.on_hands(friend)
+    }
+  }
+
   // Nobody can hang for ever.
   claim if not old @is_over() {
     every friend: Friend { has_tired_if_hanging(old @team, @team, friend) }
@@ -369,6 +380,7 @@ fn work(edit team: Team) {
   claim every friend: Friend { has_worked_a_tick(old team, team, friend) }
   claim every friend: Friend { rubbing.has_wiped_if_sliding(old team, team, friend) }
   claim every friend: Friend { rubbing.has_wiped_if_able(old team, team, friend) }
+  claim every friend: Friend { rubbing.has_wiped_hands_if_resting(old team, team, friend) }
 
   spec before = team
   for turn, friend in Friend.all {
@@ -385,14 +397,19 @@ fn work(edit team: Team) {
       Int(other) >= turn or rubbing.has_wiped_if_sliding(before, team, other)
     }
 
-    // Some has come off, or else those who are still to rub find things as they were.
+    invariant every other: Friend {
+      if Int(other) < turn {
+        rubbing.has_wiped_hands_if_resting(before, team, other)
+      } else {
+        team.grease.on_hands(other) == before.grease.on_hands(other)
+          and team.grease.on_shirt(other) == before.grease.on_shirt(other)
+      }
+    }
+
+    // Some has come off, or else those who are still to rub find the pole as it was.
     invariant team.grease.bands.sum() < before.grease.bands.sum()
       or (team.grease.bands == before.grease.bands and every other: Friend {
-        if Int(other) < turn {
-          rubbing.has_wiped_if_able(before, team, other)
-        } else {
-          team.grease.on_shirt(other) == before.grease.on_shirt(other)
-        }
+        Int(other) >= turn or rubbing.has_wiped_if_able(before, team, other)
       })
 
     prove Int(friend) == turn

@@ -37,6 +37,15 @@ pub fn rub(edit team: Team, friend: Friend) {
     team.grease.bands == old team.grease.bands and team.grease.ground == old team.grease.ground
   }
 
+  // A rest in the stack wipes the hands, and leaves the pole alone. Nothing else cleans them,
+  // except a wipe on the ground.
+  claim has_wiped_hands_if_resting(old team, team, friend)
+  claim if is_resting_in_stack(old team, friend) { team.grease.bands == old team.grease.bands }
+  claim if team.grease.on_hands(friend) < old team.grease.on_hands(friend) {
+    (team.tower.place(friend), team.climber(friend).order) is (:stacked(_), :rest)
+      | (:ground, :wipe)
+  }
+
   is_wiping = team.climber(friend).order is :wipe
   match team.tower.place(friend) {
     :ground if is_wiping => team.grease.scrub(friend)
@@ -52,6 +61,19 @@ pub fn rub(edit team: Team, friend: Friend) {
   } else {
     team.grease.seep(friend)
   }
+}
+
+pub spec fn is_resting_in_stack(team: Team, friend: Friend) -> Bool {
+  team.tower.place(friend) is :stacked(_) and team.climber(friend).order is :rest
+}
+
+// Their hands have lost 120 mg, or all that they had, and their shirt has as much of it as fits.
+pub spec fn has_wiped_hands_if_resting(before: Team, after: Team, friend: Friend) -> Bool {
+  (was, now) = (before.grease, after.grease)
+  wiped = min(was.on_hands(friend), 120)
+  not is_resting_in_stack(before, friend)
+    or (now.on_hands(friend) == was.on_hands(friend) - wiped
+      and now.on_shirt(friend) == min(was.on_shirt(friend) + wiped, shirt_capacity))
 }
 
 // Whoever slides down leaves the pole cleaner where they were, whatever state their shirt is in.
