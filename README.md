@@ -130,6 +130,10 @@ them.
   there's any at their shoulders and their shirt has room. Each tick of a fall or a slide does so
   even in a soaked shirt. The four figures that are worked out for the page add up too, and each is
   within a gram.
+- **Wiping one's hands.** Each tick of a rest in the stack takes 120 mg off that friend's hands, or
+  all that's left, so it never makes them greasier. Their own shirt gains as much of it as fits.
+  Wiping them changes nothing on the pole, or on anyone else. Nothing else that a friend does cleans
+  their hands, except a wipe on the ground.
 - **Prizes.** A prize that has been taken is never taken again, and never changes hands. Whoever
   takes one has been grabbing for as long as its knot takes, is holding on, isn't slipping, and has
   its edge within an arm's length, measured from the pole at the height of their shoulders. Such a
@@ -146,9 +150,9 @@ them.
 - They say what follows from someone's strength, grip and the grip that they need, and which way
   those change. The amounts are only tested.
 - The claims about rubbing, resting and entering a record are about the functions that do those
-  things. A tick is proved to wipe the pole and to tire those who hang. That it otherwise rubs,
-  tires and rests each friend as it should, and that the page enters the right score, is only
-  tested.
+  things. A tick is proved to wipe the pole and the hands of those who rest in the stack, and to tire
+  those who hang. That it otherwise rubs, tires and rests each friend as it should, and that the
+  page enters the right score, is only tested.
 - That a grabber's time on a knot builds up is only tested. So are who counts as free to help, and
   that Swap sends the helper who was found.
 - The claims on anchors tell who has arrived by `Team.footing`, as the code does. That the run-up is
@@ -164,10 +168,12 @@ them.
 ### Only tested
 
 - The amounts: how much strength, grip and stamina each order, load, coat of grease and fall gives
-  or takes, how fast people move, and how much grease comes off or seeps onto hands.
+  or takes, how fast people move, and how much grease comes off the pole, is rubbed off on the
+  ground or seeps onto hands.
 - Which orders besides Anchor are allowed where, how a swap goes, and who is chosen for one.
-- That orders with no Anchor among them give the same round as before there were anchors. Six whole
-  rounds of random presses are compared with a record of how they went then, stripes included.
+- That a round in which nobody rests in the stack goes as it did before a rest wiped the hands. Six
+  whole rounds of random presses are compared with a record of how they went then, stripes included.
+  Six more with such rests were recorded afterward. None of the twelve has an anchor.
 - That half by value earns the second star, and which orders are striped as reckless.
 - That each pole can be cleared. The tests play all three by following the tips. That's enough on
   the first pole. On the others it depends on your timing, and even a quick player can miss a prize.
