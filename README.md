@@ -88,82 +88,88 @@ on each pole is kept in the browser.
 ## The rules, and how they're checked
 
 The rules are in site/src/rules, in whole kilograms, centimeters and milligrams, with no chance in
-them.
+them. A *tick* is a twentieth of a second. The *stack* is those who stand on one another's shoulders,
+the base included. Someone who's partway up them is on the tower's *back*, and someone who holds the
+pole above them is *hanging*.
 
 ### Proved, for any orders at any time
 
 - **Load.** The load on someone in the stack is the weight of everyone who stands above them or is
   climbing over them, less what friction carries for each of those. Only a base who has anchors
-  bears less. Friction carries something just for those who brace, and never more than their grip or
-  their own weight. Someone who hangs from the pole alone weighs on nobody.
-- **Anchors.** The loads on the base and the anchors add up to exactly what the base would have borne
-  alone, and none is negative. An anchor's share is in proportion to their fresh legs, rounded down.
-  Anyone on the ground may anchor for a base while there's a place, and there are never more than
-  two, counting any on their way, or any without a base. A tick only takes an anchor from their post
-  if they fall, or if the base is gone and they go back to resting. An anchor needs no grip, passes
-  nothing to the pole, and neither wipes it nor rubs any grease off. Their strength and their rates
-  of tiring are those of a braced base. The helper who's found for a tired friend is never an anchor,
-  or on the way to be one.
+  bears less. Friction helps only those who brace, and never carries more than their grip or their
+  own weight. Someone who's hanging weighs on nobody.
 - **Weight passes down.** Each friend in the stack stands on the ground or on the shoulders
-  underneath, and passes down their weight and their load, less their own friction. That's all that
-  the one underneath bears, with any anchors, unless someone is on the tower's back.
-- **Slips.** In a tick of the round, someone starts to fall exactly when their load is more than
-  their strength, or the grip that they need is more than they have. Nothing else starts a fall, for
-  anchors either. Each fall is counted once, goes all the way down, and costs some of whatever
-  stamina is left.
-- **Strength and grip.** Everyone who's holding on above the ground needs some grip, and someone
-  who's hanging needs their whole weight, and tires their arms in every tick. Full strength takes
-  fresh legs, and an order to brace or anchor. A full hug takes fresh arms, and is loosened by
-  wiping, grabbing or resting in the stack. Tiredness never adds to strength or grip, and grease
-  never adds to grip. An even coat gives the same grip at any height, right to the top. On the ground
-  or in the stack, resting restores legs and arms at a higher rate than any other order.
-- **Orders.** An order that's allowed is taken up, by that friend alone. By itself it moves nobody,
-  no grease and no prize, and changes nobody's stamina. Pressing an order's button twice in the same
-  tick does no more than pressing it once. A helper is found for a tired friend whenever someone is
-  free and nobody is on the way.
+  underneath, and passes down their weight and their load, less their own friction. The one
+  underneath, with any anchors, bears exactly that, unless someone is on the tower's back.
+- **Sharing with anchors.** The loads on the base and the anchors add up to exactly what the base
+  would have borne alone, and none is negative. An anchor's share is in proportion to what their
+  legs can bear when fresh, rounded down. They're as strong as if they were bracing. They need no
+  grip, pass no weight to the pole, and neither wipe it nor rub any grease off.
+- **Who anchors.** Anyone on the ground may, while there's a base and a free place. There are never
+  more than two, counting any on their way, and none without a base. An anchor stays until they get
+  another order, fall, or lose the base and go back to resting. The helper who's picked for a tired
+  friend is never an anchor, or on the way to be one.
+- **Slips.** Someone starts to fall exactly when their load is more than their strength, or the grip
+  that they need is more than they have. That goes for anchors too. Each fall is counted once, goes
+  all the way down, and costs some of whatever stamina is left.
+- **Strength.** Full strength takes fresh legs, and an order to brace or anchor. Tired legs never
+  bear more.
+- **Grip.** Everyone who's holding on above the ground needs some grip. Someone who's hanging needs
+  their whole weight, and tires their arms in every tick. Full grip takes fresh arms, and can't be
+  had while wiping, grabbing or resting in the stack. Tiredness and grease never add to it. An even
+  coat gives the same grip at any height, right to the top.
+- **Rates of rest and tiring.** On the ground or in the stack, Rest has a higher rate of recovery
+  than any other order, for both legs and arms. An anchor's rates are those of a braced base. A load
+  is counted on top of these rates, so legs under a heavy one tire even at rest.
+- **Orders.** An order that's allowed is taken up, by that friend alone. Until time passes it moves
+  nobody, no grease and no prize, and changes nobody's stamina. Pressing an order's button twice in
+  the same tick does no more than pressing it once. A helper is found for a tired friend whenever
+  someone is free and nobody is on the way.
 - **Movement.** Nobody is ever below the ground, or has their shoulders past the top of the pole.
   While no swap is under way, nobody rises more than 4 cm in a tick, or drops more than 15.
 - **Grease.** What's on the pole, the shirts, the hands and the ground always adds up to what the
   round began with, and none of those is negative. No part of the pole ever gets greasier, and no
-  shirt or hands hold more than they can. Someone's rubbing only cleans the pole within their arm's
-  length, to the nearest 20 cm band, and dirties nobody else. A wipe always takes some off, if
-  there's any at their shoulders and their shirt has room. Each tick of a fall or a slide does so
-  even in a soaked shirt. The four figures that are worked out for the page add up too, and each is
-  within a gram.
+  shirt or hands hold more than they can. The four figures that are worked out for the page add up
+  too, and each is right to within a gram.
+- **Wiping the pole.** A wipe on the pole always takes some grease off, if there's any at that
+  friend's shoulders and their shirt has room. Each tick of a fall or a slide does so even in a
+  soaked shirt. A friend only cleans the pole within their arm's length, to the nearest 20 cm band,
+  and dirties nobody else.
 - **Wiping one's hands.** Each tick of a rest in the stack takes 120 mg off that friend's hands, or
   all that's left, so it never makes them greasier. Their own shirt gains as much of it as fits.
   Wiping them changes nothing on the pole, or on anyone else. Nothing else that a friend does cleans
   their hands, except a wipe on the ground.
-- **Prizes.** A prize that has been taken is never taken again, and never changes hands. Whoever
-  takes one has been grabbing for as long as its knot takes, is holding on, isn't slipping, and has
-  its edge within an arm's length, measured from the pole at the height of their shoulders. Such a
-  grab does bring down the most valuable prize in reach, though another who finishes in the same
-  tick may be the one to get it. Time spent on one knot never counts toward another.
+- **Prizes.** A prize is taken once, and never changes hands. Whoever takes it is holding on, isn't
+  slipping, and has its edge within an arm's length, measured from the pole at their shoulders. They
+  have also been grabbing for as long as it takes to untie, and time spent on another prize doesn't
+  count. Such a grab does bring down the most valuable prize in reach, though if two finish in the
+  same tick only one gets it.
 - **The end.** Once a round is over, its team, prizes and clock stay as they are.
 - **Records.** A pole's best winnings are never lost or lowered by entering another round. Greater
-  winnings become the record, and so does clearing the pole sooner.
-- **No crash in a round.** Starting one, finding a button's order, giving an order and a tick never
-  panic, and a tick always ends.
+  winnings become the record, and so does clearing the pole in fewer whole seconds.
+- **Four things never crash:** starting a round, finding a button's order, giving an order, and a
+  tick of the rules, for as long as memory lasts. A tick always ends.
 
 ### Where the proofs stop
 
-- They say what follows from someone's strength, grip and the grip that they need, and which way
-  those change. The amounts are only tested.
-- The claims about rubbing, resting and entering a record are about the functions that do those
-  things. A tick is proved to wipe the pole and the hands of those who rest in the stack, and to tire
-  those who hang. That it otherwise rubs, tires and rests each friend as it should, and that the
-  page enters the right score, is only tested.
-- That a grabber's time on a knot builds up is only tested. So are who counts as free to help, and
-  that Swap sends the helper who was found.
-- The claims on anchors tell who has arrived by `Team.footing`, as the code does. That the run-up is
-  as long as a climber's, and that they then arrive, is only tested.
-- The claims read heights and places through `Tower.feet`, `Tower.place` and `Tower.top`, and the
-  friends' and prizes' sizes from their tables, as the code does. Tests check them on examples.
-- A claim says nothing about a call that panics. That's ruled out for the four calls above, as long
-  as memory lasts, and no proof assumes that a function which it calls returns. It isn't ruled out
-  for the coach, the stripes, the ledger's figures, the records, the wording or the
-  drawing. Their sums and indexes are checked at run time.
-- Nothing is proved about the page's vars, views or storage.
+- **The page, the tips and the stripes.** Nothing is proved about what's shown, suggested or saved,
+  or that the right score is entered as a record. A tip can be false, or end in a fall: see
+  REVIEWS.md.
+- **The amounts.** The proofs say what follows from someone's strength, grip and the grip that they
+  need, and which way those change. How large they are is only tested.
+- **Putting the steps together.** The rules on wiping are proved of one friend's turn, and the rates
+  of rest and tiring are proved of their table. A whole tick is proved to take grease off the pole
+  for a wipe or a slide, to clean the hands of those who rest in the stack, and to tire those who
+  hang. That it otherwise wipes, tires and rests each friend as it should is only tested.
+- **Timing.** It's only tested that the time spent untying a prize is counted correctly, and that an
+  anchor arrives after the same run-up as a climber's.
+- **Buttons.** It's only tested that each button gives the order that it names, who counts as free to
+  help, and that Swap sends the helper who was found.
+- **Where people are.** The proofs take everyone's place and height, and the sizes of the friends and
+  prizes, from the same code and tables as the game does. Tests check those on examples.
+- **Other crashes.** A proof says nothing about a call that crashes. That isn't ruled out for the
+  tips, the stripes, the grease figures, the records, the wording or the drawing, whose sums and
+  indexes are checked as they run.
 
 ### Only tested
 
