@@ -56,3 +56,63 @@ Climb for each friend in turn, and waiting until they brace.
   seconds' rest moved 10 g from Hands to Ground, where the ticket says "onto their own shirt".
 - **Two limits that are already settled can still cost a player a round.** Bambang's Climb up Dewi
   and Agus has no stripes and fells all three, and a reload drops a round without asking.
+
+## 2027-01-09, a second look, of commit 15b8d17
+
+Three more bugs, again all in the tips. The program hasn't changed since the review above.
+
+**Tried, on the rules.** The tips on Back Lane at 120 steady paces and in 200 rounds at uneven ones:
+each clears it with no fall. On the Village Square they clear it at 59 of 60 paces. Then the tips
+after the player's own start: every tower of up to four, and 500 rounds that begin with stray
+presses. Whom Swap picks, against every other free friend, in 150 rounds.
+
+**Tried, in Chromium, with no bug.** Both taller poles played to the end, with their photos,
+records and a saved picture. The sound, measured but not heard: it doesn't clip, and the menu and
+Mute are silent. Keys after the focused button is disabled or removed, clicks on the canvas, ten
+window sizes, a processor six times slower, blocked storage (it warns), a double click on "Take the
+photo", and Pause and the help in the two seconds after time runs out. No other browser was tried.
+
+### Bugs
+
+Each was seen on the page in real time, in a new round on Back Lane, where README.md says that "tips
+light up a good next move". "Stack" is as above, and "follow" means pressing only the lit button.
+
+4. **A tip sends Bambang up a friend who can't bear him.**
+   - Input: stack Ujang. The tip is "Add another pair of shoulders. Tell Bambang to climb." Follow it.
+   - Right: a tip that doesn't bring the tower down. Ujang's card shows Load 0/70, and Bambang's
+     86 kg. README.md's limit excuses the lack of stripes on such a climb, and not recommending it.
+   - Seen: "Ujang's legs gave way under 86 kg. They could bear 70.", and both fall. The tips do the
+     same to a tower of Dewi and Agus. In the rules, 92 towers of up to three get this tip, and the
+     climb causes a fall in 48. Left alone, each of those stands for 10 seconds or more.
+5. **The tips lead away from the last prize until time runs out.**
+   - Input: stack Wayan, and tell Agus and Dewi to anchor. Stack Bambang, Butet and Ujang, and have
+     each wipe for 5 seconds and brace before the next climbs. Then follow the tips once a second.
+   - Right: tips that lead to the kettle, the only prize left from 2:12. It's in Butet's reach if
+     she shins up 4 cm.
+   - Seen: Ujang is left hanging above it for 20 seconds, with nothing to take. For the last 7 the
+     tip is "Catch your breath.", while his Arms meter drops from 44% to 27%. After a collapse, the
+     tips stand Agus above the kettle, and from 1:00 keep saying "Agus has to climb on alone!", which
+     takes him further from it. The round ends with two stars. In the rules the kettle is also missed
+     with wipes of 4 or 6 seconds, and at paces of 0.5 and 1.5 seconds.
+6. **The tips call off their own Grab, over and over.**
+   - Input: stack Butet. Stack Bambang, Ujang and Wayan, and have each wipe for 3 seconds and brace
+     before the next climbs. Then follow the tips twice a second.
+   - Right: a Grab tip that can be carried out, or a tip that makes it possible.
+   - Seen: from 2:02, "Wayan has to climb on alone!", "Wayan can reach the flag. Grab it!", and within
+     about a second "Wayan can't hang on much longer. Rest". The knot takes 2 seconds. That goes
+     round 11 times and wins nothing, until Bambang's grip fails at 1:37. It depends on timing: in the
+     rules it goes round 7 to 16 times at six paces from 0.4 to 1.2 seconds, and in one real-time
+     round at a pace of 1 second Wayan fell just after the first Grab.
+
+### For the owner to decide
+
+- **Should Swap prefer a fresh friend?** Its tooltip promises "a fresh one from the ground". Stack
+  Bambang and Butet, have her wipe for 60 seconds, and press her Swap. Once she's down, press Agus's.
+  It sends Butet back, with Arms at 28% and Hands full, while three fresh friends stand by. I found no
+  round in which the chosen helper was the first to slip, and another would have held.
+- **Should Swap's choice and stripes count the helper's weight on the way up?** Stack Wayan and
+  Butet, rest her for 2 seconds, and press her Swap, which has no stripes. It sends Agus, and all
+  three fall: "Wayan's legs gave way under 144 kg. They could bear 142." Dewi is free and 16 kg
+  lighter. README.md's limit on stripes covers this, but here it's the game that picks who goes.
+- **The limit on two tabs is real.** With both made to finish in the same millisecond, Rp 40,000
+  replaced Rp 65,000 in 3 tries of 6, and both tabs said "New best". A player is unlikely to meet it.
