@@ -1,6 +1,6 @@
 import random
 import ./commands { Command, call_for }
-import ./round { anchored_by, build, loaded_base, run, set_legs }
+import ./round { anchored_by, build, leave_only, loaded_base, run, set_legs }
 
 // Plays to the end, and looks up to follow the advice once in so many ticks.
 fn follow_advice(pole: Pole, delay: Int) -> Round {
@@ -129,4 +129,79 @@ test "the tips still clear the first pole for a player who began with two anchor
   }
 
   expect round.prizes.stars() == 3 and round.falls == 0
+}
+
+fn wait_ticks(edit round: Round, ticks: Int) {
+  for _ in 0..ticks { round.tick() }
+}
+
+fn stack_and_wipe(edit round: Round, friend: Friend, seconds: Int) {
+  build(edit round, [friend])
+  round.give(friend, :wipe)
+  run(edit round, seconds)
+}
+
+test "a tower of one isn't called full, and whoever hangs above it keeps those shoulders" {
+  var round = Round(:lane)
+  stack_and_wipe(edit round, :wayan, 8)
+  round.give(:wayan, :rest)
+  stack_and_wipe(edit round, :ujang, 6)
+  round.give(:ujang, :climb)
+  wait_ticks(edit round, 8)
+  round.give(:ujang, :brace)
+  run(edit round, 2)
+  expect round.team.tower.stack == [:wayan] and round.team.footing(:ujang) == :hanging
+  expect not advise(round).words.contains("no room")
+  expect advise(round).call == (Friend.ujang, Order.rest)
+  follow(edit round)
+  run(edit round, 1)
+  expect round.team.tower.stack == [:wayan, :ujang] and round.falls == 0
+}
+
+fn would_anyone_fit(round: Round) -> Bool {
+  tower = round.team.tower
+  Friend.all.any(
+    friend => tower.place(friend) is :ground
+      and tower.top() + friend.shoulders + 15 <= round.pole.height
+  )
+}
+
+test "the Village Square's tower is only called full when it is" {
+  var round = Round(:square)
+  while not round.is_over() {
+    expect not (advise(round).words.contains("no room") and would_anyone_fit(round))
+    if round.ticks % 14 == 0 { follow(edit round) }
+    round.tick()
+  }
+}
+
+test "the tips don't wait for arms to recover while they're tiring" {
+  var round = Round(:lane)
+  build(edit round, [:wayan])
+  round.give(:bambang, :anchor)
+  round.give(:butet, :anchor)
+  build(edit round, [:dewi, :ujang, :agus])
+  while round.falls == 0 {
+    expect round.team.climber(:agus).order == :brace
+    expect advise(round).words != "Let Agus's arms recover."
+    round.tick()
+  }
+}
+
+test "nobody is told to climb on alone when the last prize is below them" {
+  var round = Round(:lane)
+  leave_only(edit round, :kettle)
+  build(edit round, [:bambang])
+  for friend in [Friend.butet, :wayan, :agus] {
+    stack_and_wipe(edit round, friend, 6)
+    round.give(friend, :brace)
+  }
+
+  // The kettle is at 475 cm, too high for Wayan's arm and too low for Agus's.
+  expect round.team.tower.top() == 558 and Friend.all.all(friend => round.prize_for(friend) is none)
+  for _ in 0..20 {
+    expect advise(round).call is not some((:agus, :climb | :rest))
+    follow(edit round)
+    wait_ticks(edit round, 10)
+  }
 }

@@ -422,6 +422,10 @@ pub fn set_legs(edit round: Round, friend: Friend, legs: Int) {
   round.team.climber(friend).legs = legs
 }
 
+pub fn leave_only(edit round: Round, prize: prizes.Prize) {
+  round.prizes = Prizes(round.prizes.all.filter(hung => hung.prize == prize))
+}
+
 // From Bambang to Ujang.
 pub fn loads(round: Round) -> List<Int> { Friend.all.map(friend => round.team.load(friend)) }
 
