@@ -205,3 +205,104 @@ test "nobody is told to climb on alone when the last prize is below them" {
     wait_ticks(edit round, 10)
   }
 }
+
+// Plays a whole round, and calls `look` before each press. The player stacks a few friends in any
+// order, and then follows the tips at an uneven pace, with many stray presses or a few.
+pub fn wander(pole: Pole, seed: u64, look: fn(Round)) {
+  var round = Round(pole), dice = random.new(seed), friends = Friend.all.map(friend => friend)
+  dice.shuffle(edit friends)
+  build(edit round, friends[..dice.below(5)])
+  odds_of_straying = [2, 8, 40][dice.below(3)]
+  while not round.is_over() {
+    look(round)
+    if dice.below(odds_of_straying) == 0 {
+      friend = Friend.all[dice.below(Friend.all.size)]
+      command = Command.all[dice.below(Command.all.size)]
+      if call_for(round, friend, command) is some((who, order)) { round.give(who, order) }
+    } else {
+      follow(edit round)
+    }
+
+    wait_ticks(edit round, dice.below(20))
+  }
+}
+
+// What a tip can say of the whole team, and whether that's so.
+fn facts_of_team(round: Round) -> List<(Text, Bool)> {
+  team = round.team
+  [
+    ("no room for another", not would_anyone_fit(round)),
+    ("down to the shoulders", not team.tower.stack.is_empty()),
+    ("go at the bottom", team.tower.stack.is_empty()),
+    ("another pair of shoulders", not team.tower.stack.is_empty() and would_anyone_fit(round)),
+    ("Catch your breath", not is_anyone_hanging(team)),
+  ]
+}
+
+// The same of one friend. `next` is the team a tick later.
+fn facts_of_friend(round: Round, next: Team, friend: Friend) -> List<(Text, Bool)> {
+  (team, name) = (round.team, friend.title)
+  (footing, order, now) = (team.footing(friend), team.climber(friend).order, team.climber(friend))
+  (shirt, hands) = (team.grease.on_shirt(friend), team.grease.on_hands(friend))
+  shoulders = team.tower.shoulders(friend)
+  is_on_top = team.tower.stack.last() == friend
+  is_hanging = footing is :hanging
+  left = round.prizes.all.filter(hung => hung.taker is none)
+  is_prize_above = left.any(hung => hung.height > shoulders)
+  var without = copy team
+  without.climber(friend).begin(:rest)
+
+  var facts: List<(Text, Bool)> = [
+    ("{name}'s legs need help", team.load(friend) * 100 >= team.strength(friend) * 80),
+    (
+      "do without {name}",
+      footing is :anchor and without.sharers().all(it => without.slip(it) is none),
+    ),
+    ("{name} can't hang on much longer", is_hanging and team.grip(friend) < friend.weight + 3),
+    ("{name} is close to slipping", team.strain(friend) >= 80),
+    ("Wait for {name} to get clear", footing is :off),
+    ("Up you go, {name}", order is :climb | :swap(_) and footing is not :off),
+    ("Get stuck in, {name}", order is :anchor and footing is :ground),
+    ("{name} undoes the knot", order is :grab and round.prize_for(friend) is not none),
+    ("{name} is covered in grease", shirt * 100 >= shirt_capacity),
+    ("{name} is clean", shirt + hands == 0),
+    ("{name}. Keep wiping", order is :wipe and shirt < shirt_capacity),
+    ("That will do. Brace, {name}", order is :wipe),
+    ("slick where {name} is", team.grease.just_above(shoulders) > full_coat / 4),
+    ("Give {name} a moment", footing is :ground and (min(now.legs, now.arms) < fresh or hands > 0)),
+    (
+      "{name} needs fresh arms for the last stretch",
+      is_on_top and is_prize_above and now.arms < fresh,
+    ),
+    ("Let {name}'s arms recover", next.climber(friend).arms > now.arms),
+    ("{name} has to climb on alone", is_on_top and is_prize_above and not is_anyone_hanging(team)),
+  ]
+
+  for hung in round.prizes.all {
+    words = "{name} can reach the {hung.prize.title.lower_ascii()}"
+    facts.push((words, hung.is_on_offer(friend, shoulders)))
+  }
+
+  facts
+}
+
+// A tip that has none of these phrases doesn't count as true, so a new one has to be added above.
+fn is_true(round: Round, words: Str) -> Bool {
+  var next = copy round
+  next.tick()
+  facts =
+    facts_of_team(round) + Friend.all.flat_map(friend => facts_of_friend(round, next.team, friend))
+  said = facts.filter(((phrase, _)) => words.contains(phrase))
+  not said.is_empty() and said.all(((_, is_so)) => is_so)
+}
+
+test "whatever the player has done, what a tip says is true" (pole: Pole, seed: u64) {
+  set_time_limit(2m)
+  var untrue = Set<Text>()
+  wander(pole, seed, round => {
+    words = advise(round).words
+    if not is_true(round, words) { untrue.add(words) }
+  })
+
+  expect untrue == Set<Text>()
+}
