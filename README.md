@@ -46,6 +46,14 @@ ground, on the tower's back or while hanging cleans nothing.
 Winning anything earns a star, half by value earns two, and everything earns three. Your best round
 on each pole is kept in the browser.
 
+### Tips
+
+- **What a tip says is true when it's shown.** If it has no move to offer, it lights no button.
+- **Someone who's hanging** with nothing to climb to or to grab is called back to the shoulders, or
+  to the ground if there's no tower. Until then, nobody is told to climb.
+- **The top friend is sent on alone** only if there's a prize above them, and the tower is full or
+  nobody is free to join it.
+
 ### Anchors
 
 - **Who can.** Anyone on the ground, while the tower has a base. There are two at most, counting any
@@ -78,6 +86,8 @@ on each pole is kept in the browser.
   that's too heavy for the helper's legs or for those who share the base's load with an anchor.
   Sending Bambang up a tower of Dewi and Agus isn't striped, and brings all three down. Nor is
   sending an anchor who's too tired for their share.
+- **The tips can miss a prize that's left below the top of the tower.** They say so, and don't take
+  the tower down to get it.
 - **The tips don't use anchors for a tower that has room for all six,** as on the Independence Cup.
 - **A swap takes no time** once the helper is there. It moves those above by up to 26 cm at once.
 - **Reach is measured from the pole,** on the tower's back as in the stack, so someone there can lean
@@ -183,8 +193,9 @@ pole above them is *hanging*.
 - That half by value earns the second star, and which orders are striped as reckless.
 - That each pole can be cleared. The tests play all three by following the tips. That's enough on
   the first pole. On the others it depends on your timing, and even a quick player can miss a prize.
-- That each tip has a button, whatever the player has done, when the tips suggest Anchor, and that
-  they never call an anchor away if someone would slip for it.
+- That what a tip says is true, and that any order it names has a button, whatever the player has
+  done. Tests check each tip in rounds that mix tips with random presses.
+- When the tips suggest Anchor, and that they never call an anchor away if someone would slip for it.
 - What the page shows. Tests read back the figures on the cards, the ledger and the results, and
   sample the canvas for the wiped pole, a climber, the anchors, a prize, the bars and the photo.
 - That a new round shows nothing of the last, and that only the finished photo can be saved.

@@ -15,17 +15,20 @@ const close_to_slipping = 80
 // If there's nothing to do but watch, there's no `call`.
 pub data Advice { words: Text, call: (Friend, Order)? = none }
 
+// The first tip that applies is given. `end_hang` always has one while someone's hanging, so those
+// after it can take it that nobody is.
 pub fn advise(round: Round) -> Advice {
   call_anchor(round)
     else rescue(round)
     else grab_prize(round)
-    else watch(round.team)
+    else watch(round)
+    else end_hang(round)
     else release_anchor(round)
     else recover(round)
     else clean_pole(round)
     else build_tower(round)
     else go_on_alone(round)
-    else Advice { words: "Catch your breath." }
+    else Advice { words: "Keep an eye on the bars." }
 }
 
 pub fn follow(edit round: Round) {
@@ -67,7 +70,6 @@ fn call_anchor(round: Round) -> Advice? {
 // An anchor who's tiring, or who's next to join the tower, may go if the others can easily manage.
 fn release_anchor(round: Round) -> Advice? {
   team = round.team
-  if is_anyone_hanging(team) { return none }
   heaviest = Friend.all.first_where(friend => team.footing(friend) is :ground | :anchor)
   for friend in Friend.all {
     if team.footing(friend) is not :anchor { continue }
@@ -87,16 +89,11 @@ fn has_room_for(round: Round, friend: Friend) -> Bool {
   round.team.tower.top() <= motion.ceiling(friend, round.pole.height)
 }
 
-fn is_anyone_hanging(team: Team) -> Bool {
-  Friend.all.any(friend => team.footing(friend) is :hanging)
-}
-
 fn rescue(round: Round) -> Advice? {
   team = round.team
   for friend in Friend.all {
     if team.footing(friend) is :hanging and team.grip(friend) < friend.weight + 3 {
-      words = "{friend.title} can't hang on much longer. Rest, to come back down to the shoulders."
-      return suggest(round, friend, :rest, words)
+      return call_back(round, friend, "{friend.title} can't hang on much longer.")
     }
   }
 
@@ -110,6 +107,22 @@ fn rescue(round: Round) -> Advice? {
     :swap(tired),
     "{tired.title} is close to slipping. Swap {helper.title} in!",
   )
+}
+
+// Brings down someone who's hanging.
+fn call_back(round: Round, friend: Friend, why: Str) -> Advice? {
+  if round.team.tower.stack.is_empty() {
+    return suggest(round, friend, :down, "{why} Slide down to the ground.")
+  }
+
+  suggest(round, friend, :rest, "{why} Rest, to come back down to the shoulders.")
+}
+
+// Hanging tires the arms, so nobody is left to do it with nothing to climb to or to grab.
+fn end_hang(round: Round) -> Advice? {
+  friend = try Friend.all.first_where(friend => round.team.footing(friend) is :hanging)
+  call_back(round, friend, "{friend.title} is hanging, and tiring.")
+    else Advice { words: "{friend.title} is still hanging. Watch the bars." }
 }
 
 fn resting(team: Team) -> List<Friend> {
@@ -132,7 +145,8 @@ fn grab_prize(round: Round) -> Advice? {
   none
 }
 
-fn watch(team: Team) -> Advice? {
+fn watch(round: Round) -> Advice? {
+  team = round.team
   for friend in Friend.all {
     if team.footing(friend) is :off {
       return Advice { words: "Wait for {friend.title} to get clear." }
@@ -143,7 +157,9 @@ fn watch(team: Team) -> Advice? {
       :anchor if team.footing(friend) is :ground => return Advice {
         words: "Get stuck in, {friend.title}!",
       }
-      :grab => return Advice { words: "Hold still while {friend.title} undoes the knot." }
+      :grab if round.prize_for(friend) is not none => return Advice {
+        words: "Hold still while {friend.title} undoes the knot.",
+      }
       else => {}
     }
   }
@@ -155,9 +171,10 @@ fn watch(team: Team) -> Advice? {
 fn recover(round: Round) -> Advice? {
   team = round.team
   for friend in resting(team) {
-    is_dirty = team.grease.on_shirt(friend) + team.grease.on_hands(friend) > 0
-    advice = if is_dirty {
-      suggest(round, friend, :wipe, "{friend.title} is covered in grease. Wipe it off in the dust.")
+    shirt = team.grease.on_shirt(friend)
+    advice = if shirt + team.grease.on_hands(friend) > 0 {
+      state = if shirt * 100 >= shirt_capacity { "is covered in grease" } else { "is still greasy" }
+      suggest(round, friend, :wipe, "{friend.title} {state}. Wipe it off in the dust.")
     } else {
       suggest(round, friend, :rest, "{friend.title} is clean. Now rest.")
     }
@@ -189,7 +206,6 @@ fn clean_pole(round: Round) -> Advice? {
 }
 
 fn build_tower(round: Round) -> Advice? {
-  if is_anyone_hanging(round.team) { return none }
   next = try resting(round.team).first()
   if not has_room_for(round, next) { return none }
   if not is_ready(round.team, next) { return Advice { words: "Give {next.title} a moment." } }
@@ -203,11 +219,26 @@ fn build_tower(round: Round) -> Advice? {
 }
 
 fn go_on_alone(round: Round) -> Advice? {
-  top = try round.team.tower.stack.last()
-  if round.team.climber(top).arms < fresh * 9 / 10 {
-    return suggest(round, top, :rest, "{top.title} needs fresh arms for the last stretch. Rest.")
-      else Advice { words: "Let {top.title}'s arms recover." }
+  team = round.team
+  top = try team.tower.stack.last()
+  if resting(team).any(friend => has_room_for(round, friend)) { return none }
+  if round.prizes.all.all(hung => hung.taker is not none or hung.height <= team.tower.top()) {
+    return Advice { words: "Every prize that's left is below {top.title}'s shoulders." }
   }
 
-  suggest(round, top, :climb, "There's no room for another. {top.title} has to climb on alone!")
+  if team.climber(top).arms < fresh * 9 / 10 {
+    if team.climber(top).order is :rest {
+      return Advice { words: "Let {top.title}'s arms recover." }
+    }
+
+    return suggest(round, top, :rest, "{top.title} needs fresh arms for the last stretch. Rest.")
+  }
+
+  words = if Friend.all.all(friend => not has_room_for(round, friend)) {
+    "There's no room for another. {top.title} has to climb on alone!"
+  } else {
+    "Nobody is free to go up. {top.title} can climb on alone!"
+  }
+
+  suggest(round, top, :climb, words)
 }

@@ -235,7 +235,8 @@ fn facts_of_team(round: Round) -> List<(Text, Bool)> {
     ("down to the shoulders", not team.tower.stack.is_empty()),
     ("go at the bottom", team.tower.stack.is_empty()),
     ("another pair of shoulders", not team.tower.stack.is_empty() and would_anyone_fit(round)),
-    ("Catch your breath", not is_anyone_hanging(team)),
+    ("Nobody is free", Friend.all.all(friend => not commands.is_free(team, friend))),
+    ("Keep an eye on the bars", true),
   ]
 }
 
@@ -249,6 +250,8 @@ fn facts_of_friend(round: Round, next: Team, friend: Friend) -> List<(Text, Bool
   is_hanging = footing is :hanging
   left = round.prizes.all.filter(hung => hung.taker is none)
   is_prize_above = left.any(hung => hung.height > shoulders)
+  may_leave =
+    is_on_top and is_prize_above and Friend.all.all(it => team.footing(it) is not :hanging)
   var without = copy team
   without.climber(friend).begin(:rest)
 
@@ -259,12 +262,18 @@ fn facts_of_friend(round: Round, next: Team, friend: Friend) -> List<(Text, Bool
       footing is :anchor and without.sharers().all(it => without.slip(it) is none),
     ),
     ("{name} can't hang on much longer", is_hanging and team.grip(friend) < friend.weight + 3),
+    (
+      "{name} is hanging, and tiring",
+      is_hanging and next.climber(friend).arms <= max(now.arms - 1, 0),
+    ),
+    ("{name} is still hanging", is_hanging),
     ("{name} is close to slipping", team.strain(friend) >= 80),
     ("Wait for {name} to get clear", footing is :off),
     ("Up you go, {name}", order is :climb | :swap(_) and footing is not :off),
     ("Get stuck in, {name}", order is :anchor and footing is :ground),
     ("{name} undoes the knot", order is :grab and round.prize_for(friend) is not none),
     ("{name} is covered in grease", shirt * 100 >= shirt_capacity),
+    ("{name} is still greasy", shirt + hands > 0),
     ("{name} is clean", shirt + hands == 0),
     ("{name}. Keep wiping", order is :wipe and shirt < shirt_capacity),
     ("That will do. Brace, {name}", order is :wipe),
@@ -275,7 +284,9 @@ fn facts_of_friend(round: Round, next: Team, friend: Friend) -> List<(Text, Bool
       is_on_top and is_prize_above and now.arms < fresh,
     ),
     ("Let {name}'s arms recover", next.climber(friend).arms > now.arms),
-    ("{name} has to climb on alone", is_on_top and is_prize_above and not is_anyone_hanging(team)),
+    ("{name} has to climb on alone", may_leave and not would_anyone_fit(round)),
+    ("{name} can climb on alone", may_leave),
+    ("left is below {name}'s shoulders", not is_prize_above),
   ]
 
   for hung in round.prizes.all {
