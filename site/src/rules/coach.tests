@@ -317,3 +317,23 @@ test "whatever the player has done, what a tip says is true" (pole: Pole, seed: 
 
   expect untrue == Set<Text>()
 }
+
+test "the tips see a hanging friend's Grab through, and get the flag before anyone falls" {
+  var round = Round(:lane)
+  build(edit round, [:butet])
+  for friend in [Friend.bambang, :ujang, :wayan] {
+    stack_and_wipe(edit round, friend, 3)
+    round.give(friend, :brace)
+  }
+
+  phase = each(0..10)
+  while not round.prizes.won().any(hung => hung.prize is :flag) {
+    if advise(round).call is some((friend, order)) {
+      expect round.team.climber(friend).order != :grab
+      if round.ticks % 10 == phase { round.give(friend, order) }
+    }
+
+    round.tick()
+    expect round.falls == 0 and not round.is_over()
+  }
+}
