@@ -337,3 +337,28 @@ test "the tips see a hanging friend's Grab through, and get the flag before anyo
     expect round.falls == 0 and not round.is_over()
   }
 }
+
+// Whether the prize that they'd grab comes down before they do, if nobody gets another order.
+fn outlasts_knot(round: Round, friend: Friend) -> Bool {
+  at = round.prize_for(friend) else return false
+  var after = copy round
+  after.give(friend, :grab)
+  for _ in 0..=round.prizes.all[at].prize.seconds * ticks_a_second {
+    if not after.team.is_falling(friend) { after.tick() }
+  }
+
+  after.prizes.all[at].taker is not none
+}
+
+test "a hanging friend's Grab is only lit if it would work, and then isn't called off" (
+  pole: Pole,
+  seed: u64,
+) {
+  set_time_limit(2m)
+  wander(pole, seed, round => {
+    (friend, order) = advise(round).call else return
+    if round.team.footing(friend) is not :hanging { return }
+    if order is :grab { expect outlasts_knot(round, friend) }
+    if round.team.climber(friend).order is :grab { expect not outlasts_knot(round, friend) }
+  })
+}
