@@ -51,8 +51,10 @@ on each pole is kept in the browser.
 - **What a tip says is true when it's shown.** If it has no move to offer, it lights no button.
 - **Someone who's hanging** with nothing to climb to or to grab is called back to the shoulders, or
   to the ground if there's no tower. Until then, nobody is told to climb.
+- **Grab is lit for someone who's hanging** only if they can hold on until the knot is undone, and
+  isn't called off while that's so. Each prize's knot is judged by itself.
 - **The top friend is sent on alone** only if there's a prize above them, and the tower is full or
-  nobody is free to join it.
+  nobody is free to join it. They first rest until their arms are fresh, unless Rest is striped.
 
 ### Anchors
 
@@ -195,6 +197,7 @@ pole above them is *hanging*.
   the first pole. On the others it depends on your timing, and even a quick player can miss a prize.
 - That what a tip says is true, and that any order it names has a button, whatever the player has
   done. Tests check each tip in rounds that mix tips with random presses.
+- When the tips light or call off the Grab of someone who's hanging.
 - When the tips suggest Anchor, and that they never call an anchor away if someone would slip for it.
 - What the page shows. Tests read back the figures on the cards, the ledger and the results, and
   sample the canvas for the wiped pole, a climber, the anchors, a prize, the bars and the photo.

@@ -92,9 +92,9 @@ fn has_room_for(round: Round, friend: Friend) -> Bool {
 fn rescue(round: Round) -> Advice? {
   team = round.team
   for friend in Friend.all {
-    if team.footing(friend) is :hanging and team.grip(friend) < friend.weight + 3 {
-      return call_back(round, friend, "{friend.title} can't hang on much longer.")
-    }
+    if team.footing(friend) is not :hanging or not is_losing_hold(round, friend) { continue }
+    why = "{friend.title} can't hang on much longer."
+    if call_back(round, friend, why) is some(advice) { return advice }
   }
 
   tired = try commands.next_to_relieve(team)
@@ -107,6 +107,31 @@ fn rescue(round: Round) -> Advice? {
     :swap(tired),
     "{tired.title} is close to slipping. Swap {helper.title} in!",
   )
+}
+
+// Someone who's untying a prize only has to outlast the knot.
+fn is_losing_hold(round: Round, friend: Friend) -> Bool {
+  if round.team.climber(friend).order is :grab { return foresee_grab(round, friend) is :slips }
+  round.team.grip(friend) < friend.weight + 3
+}
+
+// It's `too_late` if another friend gets the prize first, or the clock runs out.
+type Grab = wins | slips | too_late
+
+// How a Grab would end for someone who has a prize in reach, if nobody got another order.
+fn foresee_grab(round: Round, friend: Friend) -> Grab {
+  at = round.prize_for(friend) else return :slips
+  var after = copy round
+  after.give(friend, :grab)
+  loop {
+    if after.prizes.all[at].taker is some(taker) {
+      return if taker == friend { :wins } else { :too_late }
+    }
+
+    if after.is_over() { return :too_late }
+    if after.team.slip(friend) is not none { return :slips }
+    after.tick()
+  }
 }
 
 // Brings down someone who's hanging.
@@ -136,8 +161,12 @@ fn is_ready(team: Team, friend: Friend) -> Bool {
 
 fn grab_prize(round: Round) -> Advice? {
   for friend in Friend.all {
-    if round.team.footing(friend) is :back { continue }
+    footing = round.team.footing(friend)
     prize = round.prizes.all[round.prize_for(friend) else continue].prize
+    if footing is :back or (footing is :hanging and foresee_grab(round, friend) is not :wins) {
+      continue
+    }
+
     words = "{friend.title} can reach the {prize.title.lower_ascii()}. Grab it!"
     if suggest(round, friend, :grab, words) is some(advice) { return advice }
   }
@@ -226,12 +255,14 @@ fn go_on_alone(round: Round) -> Advice? {
     return Advice { words: "Every prize that's left is below {top.title}'s shoulders." }
   }
 
-  if team.climber(top).arms < fresh * 9 / 10 {
+  // It can take all the grip that they have to hang through a knot.
+  if team.climber(top).arms < fresh {
     if team.climber(top).order is :rest {
       return Advice { words: "Let {top.title}'s arms recover." }
     }
 
-    return suggest(round, top, :rest, "{top.title} needs fresh arms for the last stretch. Rest.")
+    plea = "{top.title} needs fresh arms for the last stretch. Rest."
+    if suggest(round, top, :rest, plea) is some(advice) { return advice }
   }
 
   words = if Friend.all.all(friend => not has_room_for(round, friend)) {

@@ -252,6 +252,12 @@ fn facts_of_friend(round: Round, next: Team, friend: Friend) -> List<(Text, Bool
   is_prize_above = left.any(hung => hung.height > shoulders)
   may_leave =
     is_on_top and is_prize_above and Friend.all.all(it => team.footing(it) is not :hanging)
+  is_losing_grip = if order is :grab {
+    not outlasts_knot(round, friend)
+  } else {
+    team.grip(friend) < friend.weight + 3
+  }
+
   var without = copy team
   without.climber(friend).begin(:rest)
 
@@ -261,7 +267,7 @@ fn facts_of_friend(round: Round, next: Team, friend: Friend) -> List<(Text, Bool
       "do without {name}",
       footing is :anchor and without.sharers().all(it => without.slip(it) is none),
     ),
-    ("{name} can't hang on much longer", is_hanging and team.grip(friend) < friend.weight + 3),
+    ("{name} can't hang on much longer", is_hanging and is_losing_grip),
     (
       "{name} is hanging, and tiring",
       is_hanging and next.climber(friend).arms <= max(now.arms - 1, 0),
@@ -356,9 +362,55 @@ test "a hanging friend's Grab is only lit if it would work, and then isn't calle
 ) {
   set_time_limit(2m)
   wander(pole, seed, round => {
-    (friend, order) = advise(round).call else return
-    if round.team.footing(friend) is not :hanging { return }
-    if order is :grab { expect outlasts_knot(round, friend) }
-    if round.team.climber(friend).order is :grab { expect not outlasts_knot(round, friend) }
+    call = advise(round).call
+    for friend in Friend.all {
+      if round.team.footing(friend) is not :hanging { continue }
+      if call == (friend, Order.grab) { expect outlasts_knot(round, friend) }
+      if round.team.climber(friend).order is :grab and outlasts_knot(round, friend) {
+        expect call?.0 != friend
+      }
+    }
   })
+}
+
+// Wayan has wiped for a while, and hangs just above three friends with the flag in reach.
+fn hanging_by_flag() -> Round {
+  var round = Round(:lane)
+  leave_only(edit round, :flag)
+  build(edit round, [:bambang])
+  for friend in [Friend.butet, :agus] {
+    stack_and_wipe(edit round, friend, 6)
+    round.give(friend, :brace)
+  }
+
+  stack_and_wipe(edit round, :wayan, 16)
+  round.give(:wayan, :rest)
+  run(edit round, 5)
+  round.give(:wayan, :climb)
+  round.tick()
+  round.give(:wayan, :brace)
+  round
+}
+
+test "Grab is lit for a hanging friend up to the last tick at which it would work" {
+  var round = hanging_by_flag()
+  expect round.team.footing(:wayan) == :hanging and outlasts_knot(round, :wayan)
+  var last_chance = copy round
+  while outlasts_knot(round, :wayan) {
+    expect advise(round).call == (Friend.wayan, Order.grab)
+    last_chance = copy round
+    round.tick()
+  }
+
+  follow(edit last_chance)
+  while last_chance.prizes.won().is_empty() {
+    expect advise(last_chance).words == "Hold still while Wayan undoes the knot."
+    last_chance.tick()
+  }
+
+  expect not round.is_reckless(:wayan, :grab) and advise(round).call == (Friend.wayan, Order.rest)
+
+  // A player who grabs anyway is told at once that it won't work.
+  round.give(:wayan, :grab)
+  expect advise(round).words.starts_with("Wayan can't hang on much longer.")
 }
