@@ -414,3 +414,49 @@ test "Grab is lit for a hanging friend up to the last tick at which it would wor
   round.give(:wayan, :grab)
   expect advise(round).words.starts_with("Wayan can't hang on much longer.")
 }
+
+fn stacked(friends: [Friend]) -> Round {
+  var round = Round(:lane)
+  build(edit round, friends)
+  round
+}
+
+test "no tip swaps in a helper whose climb would bring the tower down" {
+  var round = stacked([:butet, :agus, :wayan, :dewi])
+  run(edit round, 1)
+  expect round.team.strain(:agus) >= 80 and advise(round).call is not some((:bambang, :swap(_)))
+  follow(edit round)
+  run(edit round, 3)
+  expect round.falls == 0
+}
+
+test "the tips send up the heaviest friend whom the tower can bear" {
+  var round = stacked([:ujang])
+  expect advise(round).call == (Friend.wayan, Order.climb)
+  follow(edit round)
+  run(edit round, 5)
+  expect round.team.tower.stack == [:ujang, :wayan] and round.falls == 0
+}
+
+test "with an anchor to share him, Bambang isn't too heavy for Ujang" {
+  var round = stacked([:ujang])
+  round.give(:butet, :anchor)
+  run(edit round, 1)
+  expect advise(round).call == (Friend.bambang, Order.climb)
+  build(edit round, [:bambang])
+  expect round.team.tower.stack == [:ujang, :bambang] and round.falls == 0
+}
+
+test "when everyone is too heavy, the tips say so and send nobody" {
+  var round = stacked([:ujang, :dewi])
+  run(edit round, 1)
+  for _ in 0..20 {
+    expect advise(round).call is not some((_, :climb | :swap(:dewi)))
+    follow(edit round)
+    wait_ticks(edit round, 10)
+  }
+
+  expect advise(round) == Advice {
+    words: "Those who are waiting are too heavy for Ujang. Swap in stronger legs, or lighten the load.",
+  }
+}
