@@ -18,6 +18,15 @@ pub data Advice { words: Text, call: (Friend, Order)? = none }
 // The first tip that applies is given. `end_hang` always has one while someone's hanging, so those
 // after it can take it that nobody is.
 pub fn advise(round: Round) -> Advice {
+  // No tip sends up a friend who's too heavy. One who climbs from the stack weighs on nobody.
+  claim if result.call is some((friend, :climb)) {
+    round.team.footing(friend) is :stack or not round.team.is_too_heavy_to_stack(friend)
+  }
+
+  claim if result.call is some((helper, :swap(tired))) {
+    not round.team.is_too_heavy_to_relieve(helper, tired)
+  }
+
   call_anchor(round)
     else rescue(round)
     else grab_prize(round)

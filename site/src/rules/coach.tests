@@ -1,6 +1,7 @@
 import random
 import ./commands { Command, call_for }
 import ./round { anchored_by, build, leave_only, loaded_base, run, set_legs }
+import ./team { below, would_overload }
 
 // Plays to the end, and looks up to follow the advice once in so many ticks.
 fn follow_advice(pole: Pole, delay: Int) -> Round {
@@ -459,4 +460,27 @@ test "when everyone is too heavy, the tips say so and send nobody" {
   expect advise(round) == Advice {
     words: "Those who are waiting are too heavy for Ujang. Swap in stronger legs, or lighten the load.",
   }
+}
+
+test "whatever the player has done, no tip sends up a friend who's too heavy" (
+  pole: Pole,
+  seed: u64,
+) {
+  set_time_limit(2m)
+  wander(pole, seed, round => {
+    team = round.team
+    match advise(round).call {
+      some((friend, :climb)) if team.footing(friend) is not :stack =>
+        expect not would_overload(team, friend, team.tower.stack)
+      some((helper, :swap(tired))) => expect not would_overload(team, helper, below(team, tired))
+      else => {}
+    }
+
+    // Nor is anyone held back who isn't.
+    for friend in Friend.all.filter(
+      friend => team.footing(friend) is :ground | :anchor | :hanging
+    ) {
+      expect team.is_too_heavy_to_stack(friend) == would_overload(team, friend, team.tower.stack)
+    }
+  })
 }

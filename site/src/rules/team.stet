@@ -2,7 +2,7 @@
 import ./climber { Climber, Footing, fresh, is_loose }
 import ./friends { Friend, team_size }
 import ./grease { Grease, band_height, full_coat, hands_capacity }
-import ./tower { Tower }
+import ./tower { Height, Tower }
 
 pub data Team { tower: Tower, climbers: [Climber; team_size], grease: Grease }
 
@@ -288,6 +288,40 @@ pub fn Team.is_swap_too_heavy(self, helper: Friend, tired: Friend) -> Bool {
   after = @after_swap(helper, tired)
   after.is_a_share_too_much()
     or (not after.sharers().has(helper) and @load_alone(tired) > after.strength(helper))
+}
+
+// How things would stand with a friend's whole weight on the tower's back, at that height.
+fn Team.with_climber_at(self, friend: Friend, feet: Height) -> Team {
+  var after = copy self
+  after.tower.move(friend, :clinging(feet))
+  after.climber(friend).begin(:climb)
+  after
+}
+
+// An anchor bears whatever weighs on the base.
+fn Team.bears(self, lower: Friend, upper: Friend) -> Bool {
+  if @footing(lower) is not :anchor { return @weighs_on(upper, lower) }
+  @tower.base() is some(base) and @weighs_on(upper, base)
+}
+
+// Someone who'd be over 95% of their strength, or past their grip, under a friend who had climbed
+// that high.
+pub fn Team.overloaded_by(self, friend: Friend, feet: Height) -> Friend? {
+  after = @with_climber_at(friend, feet)
+  Friend.all.first_where(
+    other => after.bears(other, friend)
+      and (after.load(other) * 100 > after.strength(other) * 95
+        or after.grip_needed(other) > after.grip(other))
+  )
+}
+
+pub fn Team.is_too_heavy_to_stack(self, friend: Friend) -> Bool {
+  @overloaded_by(friend, @tower.top()) is not none
+}
+
+// A helper climbs over only those below the tired friend.
+pub fn Team.is_too_heavy_to_relieve(self, helper: Friend, tired: Friend) -> Bool {
+  @overloaded_by(helper, @tower.feet(tired)) is not none
 }
 
 // How near someone is to slipping, as the percentage of their strength or grip that's in use.
