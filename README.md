@@ -49,8 +49,12 @@ on each pole is kept in the browser.
 ### Tips
 
 - **What a tip says is true when it's shown.** If it has no move to offer, it lights no button.
+- **No tip sends up a friend who's too heavy,** to climb or to swap. A friend is *too heavy* if their
+  whole weight on the tower's back, as things stand, would put someone who'd bear it over 95% of
+  their strength or past their grip. Anchors share it as usual, and a helper climbs over only those
+  below the tired friend. The tips send the heaviest who isn't too heavy. If everyone is, they say so.
 - **Someone who's hanging** with nothing to climb to or to grab is called back to the shoulders, or
-  to the ground if there's no tower. Until then, nobody is told to climb.
+  to the ground if there's no tower or they're too heavy for it. Until then, nobody is told to climb.
 - **Grab is lit for someone who's hanging** only if they can hold on until the knot is undone, and
   isn't called off while that's so. Each prize's knot is judged by itself.
 - **The top friend is sent on alone** only if there's a prize above them, and the tower is full or
@@ -88,6 +92,8 @@ on each pole is kept in the browser.
   that's too heavy for the helper's legs or for those who share the base's load with an anchor.
   Sending Bambang up a tower of Dewi and Agus isn't striped, and brings all three down. Nor is
   sending an anchor who's too tired for their share.
+- **A tower can still tire and fall during a climb,** even one that a tip suggested. Who's too heavy
+  goes by how things stand when the friend sets off.
 - **The tips can miss a prize that's left below the top of the tower.** They say so, and don't take
   the tower down to get it.
 - **The tips don't use anchors for a tower that has room for all six,** as on the Independence Cup.

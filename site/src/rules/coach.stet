@@ -56,6 +56,8 @@ pub fn warmed_up(pole: Pole) -> Round {
 }
 
 fn suggest(round: Round, friend: Friend, order: Order, take words: Text) -> Advice? {
+  claim if result is some(advice) { advice.call == (friend, order) }
+
   is_new = round.team.climber(friend).order != order
   if not is_new or not round.can_order(friend, order) or round.is_reckless(friend, order) {
     return none
@@ -79,7 +81,9 @@ fn call_anchor(round: Round) -> Advice? {
 // An anchor who's tiring, or who's next to join the tower, may go if the others can easily manage.
 fn release_anchor(round: Round) -> Advice? {
   team = round.team
-  heaviest = Friend.all.first_where(friend => team.footing(friend) is :ground | :anchor)
+  heaviest = Friend.all.first_where(
+    friend => team.footing(friend) is :ground | :anchor and not team.is_too_heavy_to_stack(friend)
+  )
   for friend in Friend.all {
     if team.footing(friend) is not :anchor { continue }
     is_next = friend == heaviest and has_room_for(round, friend)
@@ -110,6 +114,7 @@ fn rescue(round: Round) -> Advice? {
   if team.strain(tired) < close_to_slipping { return none }
   helper = try commands.substitute_for(team, tired)
   if not is_ready(team, helper) or not commands.can_stand_in(team, helper, tired) { return none }
+  if team.is_too_heavy_to_relieve(helper, tired) { return none }
   suggest(
     round,
     helper,
@@ -143,9 +148,9 @@ fn foresee_grab(round: Round, friend: Friend) -> Grab {
   }
 }
 
-// Brings down someone who's hanging.
+// Brings down someone who's hanging, onto the shoulders if there are any that can bear them.
 fn call_back(round: Round, friend: Friend, why: Str) -> Advice? {
-  if round.team.tower.stack.is_empty() {
+  if round.team.tower.stack.is_empty() or round.team.is_too_heavy_to_stack(friend) {
     return suggest(round, friend, :down, "{why} Slide down to the ground.")
   }
 
@@ -244,10 +249,16 @@ fn clean_pole(round: Round) -> Advice? {
 }
 
 fn build_tower(round: Round) -> Advice? {
-  next = try resting(round.team).first()
-  if not has_room_for(round, next) { return none }
-  if not is_ready(round.team, next) { return Advice { words: "Give {next.title} a moment." } }
-  words = if round.team.tower.stack.is_empty() {
+  team = round.team
+  waiting = resting(team).filter(friend => has_room_for(round, friend))
+  next = waiting.first_where(friend => not team.is_too_heavy_to_stack(friend)) else {
+    weak = try team.overloaded_by(try waiting.last(), team.tower.top())
+    words = "Those who are waiting are too heavy for {weak.title}. Swap in stronger legs, or lighten the load."
+    return Advice { words }
+  }
+
+  if not is_ready(team, next) { return Advice { words: "Give {next.title} a moment." } }
+  words = if team.tower.stack.is_empty() {
     "The heaviest go at the bottom. Tell {next.title} to climb."
   } else {
     "Add another pair of shoulders. Tell {next.title} to climb."

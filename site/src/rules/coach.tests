@@ -1,7 +1,7 @@
 import random
 import ./commands { Command, call_for }
 import ./round { anchored_by, build, leave_only, loaded_base, run, set_legs }
-import ./team { below, would_overload }
+import ./team { below, overloaded, would_overload }
 
 // Plays to the end, and looks up to follow the advice once in so many ticks.
 fn follow_advice(pole: Pole, delay: Int) -> Round {
@@ -285,6 +285,7 @@ fn facts_of_friend(round: Round, next: Team, friend: Friend) -> List<(Text, Bool
     ("{name}. Keep wiping", order is :wipe and shirt < shirt_capacity),
     ("That will do. Brace, {name}", order is :wipe),
     ("slick where {name} is", team.grease.just_above(shoulders) > full_coat / 4),
+    ("waiting are too heavy for {name}", is_everyone_too_heavy_for(team, friend)),
     ("Give {name} a moment", footing is :ground and (min(now.legs, now.arms) < fresh or hands > 0)),
     (
       "{name} needs fresh arms for the last stretch",
@@ -302,6 +303,12 @@ fn facts_of_friend(round: Round, next: Team, friend: Friend) -> List<(Text, Bool
   }
 
   facts
+}
+
+fn is_everyone_too_heavy_for(team: Team, bearer: Friend) -> Bool {
+  waiting = Friend.all.filter(friend => team.footing(friend) is :ground)
+  not waiting.is_empty()
+    and waiting.all(friend => overloaded(team, friend, team.tower.stack).has(bearer))
 }
 
 // A tip that has none of these phrases doesn't count as true, so a new one has to be added above.
@@ -451,12 +458,14 @@ test "with an anchor to share him, Bambang isn't too heavy for Ujang" {
 test "when everyone is too heavy, the tips say so and send nobody" {
   var round = stacked([:ujang, :dewi])
   run(edit round, 1)
-  for _ in 0..20 {
-    expect advise(round).call is not some((_, :climb | :swap(:dewi)))
+  for _ in 0..11 {
+    expect advise(round).call is not some((_, :climb | :swap(_)))
     follow(edit round)
     wait_ticks(edit round, 10)
   }
 
+  // Dewi has wiped enough.
+  round.give(:dewi, :brace)
   expect advise(round) == Advice {
     words: "Those who are waiting are too heavy for Ujang. Swap in stronger legs, or lighten the load.",
   }
@@ -483,4 +492,18 @@ test "whatever the player has done, no tip sends up a friend who's too heavy" (
       expect team.is_too_heavy_to_stack(friend) == would_overload(team, friend, team.tower.stack)
     }
   })
+}
+
+test "an anchor stays if they're too heavy to join the tower without their own help" {
+  var round = stacked([:ujang])
+  round.give(:bambang, :anchor)
+  run(edit round, 1)
+  expect advise(round).call == (Friend.butet, Order.climb)
+}
+
+test "someone who hangs above legs that can't bear them is called down to the ground" {
+  var round = hanging_by_flag()
+  while outlasts_knot(round, :wayan) { round.tick() }
+  set_legs(edit round, :agus, 0)
+  expect round.team.strength(:agus) == 63 and advise(round).call == (Friend.wayan, Order.down)
 }

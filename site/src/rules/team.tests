@@ -129,21 +129,31 @@ test "strain is the greater of the shares of strength and of grip that are in us
   expect team.strain(:ujang) == 0
 }
 
-// The rule in plain sums, for a friend who weighs on nobody yet and would climb over `bearers`.
-pub fn would_overload(team: Team, friend: Friend, bearers: [Friend]) -> Bool {
-  base = bearers.first() else return false
+// Who a friend is too heavy for, in plain sums. The friend weighs on nobody yet, and would climb
+// over `bearers`.
+pub fn overloaded(team: Team, friend: Friend, bearers: [Friend]) -> List<Friend> {
+  base = bearers.first() else return []
   anchors = Friend.all.filter(other => other != friend and team.footing(other) is :anchor)
   shared = team.load_alone(base) + friend.weight
   legs = base.legs + anchors.sum(anchor => anchor.legs)
   var loads = anchors.map(anchor => (anchor, shared * anchor.legs / legs))
   loads.push((base, shared - loads.sum(((_, share)) => share)))
+  var found = List<Friend>()
   for upper in bearers[1..] {
     load = team.load(upper) + friend.weight
-    if (upper.weight + load) / 6 > team.grip(upper) { return true }
+    if (upper.weight + load) / 6 > team.grip(upper) { found.push(upper) }
     loads.push((upper, load))
   }
 
-  loads.any(((bearer, load)) => load * 20 > team.strength(bearer) * 19)
+  for (bearer, load) in loads {
+    if load * 20 > team.strength(bearer) * 19 { found.push(bearer) }
+  }
+
+  found
+}
+
+pub fn would_overload(team: Team, friend: Friend, bearers: [Friend]) -> Bool {
+  not overloaded(team, friend, bearers).is_empty()
 }
 
 pub fn below(team: Team, friend: Friend) -> List<Friend> {
