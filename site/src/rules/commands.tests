@@ -44,6 +44,32 @@ test "a swap passes over the friend who is most like them, if the load would be 
   expect substitute_for(team, :butet) == :wayan
 }
 
+test "a swap passes over a helper who's too heavy for those on the way up" {
+  var round = Round(:lane)
+  build(edit round, [:wayan, :butet])
+  round.give(:butet, :rest)
+  run(edit round, 2)
+  expect (round.team.load(:wayan), round.team.strength(:wayan)) == (76, 142)
+  expect call_for(round, :butet, :swap) == (Friend.dewi, Order.swap(:butet))
+
+  round.give(:dewi, :swap(:butet))
+  var most = 0
+  for _ in 0..100 {
+    most = max(most, round.team.load(:wayan))
+    round.tick()
+  }
+
+  expect most == 128 and round.falls == 0 and round.team.tower.stack == [:wayan, :dewi]
+}
+
+test "a swap sends the nearest in weight if nobody is too heavy, and also if everybody is" {
+  (base, tired, helper) = each((Friend.bambang, Friend.butet, Friend.agus), (:ujang, :dewi, :wayan))
+  var round = Round(:lane)
+  build(edit round, [base, tired])
+  run(edit round, 1)
+  expect call_for(round, tired, :swap) == (helper, Order.swap(tired))
+}
+
 test "a swap calls up nobody who is in the tower, or already on the way" {
   var round = three_high()
   round.give(:agus, :rest)
