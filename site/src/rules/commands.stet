@@ -86,6 +86,13 @@ pub fn substitute_for(team: Team, tired: Friend) -> Friend? {
   // No anchor is taken from their post, or from the way to it.
   claim if result is some(helper) { team.climber(helper).order is not :anchor }
 
+  // Nobody who's too heavy, or whose swap would be striped, is sent while a safe helper is free.
+  claim if result is some(helper) {
+    is_safe_helper(team, helper, tired) or every friend: Friend {
+      not (is_free(team, friend) and is_safe_helper(team, friend, tired))
+    }
+  }
+
   if is_being_relieved(team, tired) { return none }
 
   free = Friend.all.filter(friend => is_free(team, friend))
@@ -96,6 +103,11 @@ pub fn substitute_for(team: Team, tired: Friend) -> Friend? {
       (friend.weight - tired.weight).abs(),
     )
   )
+}
+
+// The tower can bear them on the way up, and once they're in.
+fn is_safe_helper(team: Team, friend: Friend, tired: Friend) -> Bool {
+  not team.is_too_heavy_to_relieve(friend, tired) and not team.is_swap_too_heavy(friend, tired)
 }
 
 pub fn is_free(team: Team, friend: Friend) -> Bool {

@@ -1,8 +1,9 @@
 import random
+import ./coach { wander }
 import ./grease { full_coat }
 import ./poles { Pole }
 import ./round { anchored_by, build, loaded_base, loads, run, set_legs }
-import ./team { stacked_team }
+import ./team { below, stacked_team, would_overload }
 
 fn three_high() -> Round {
   var round = Round(:lane)
@@ -224,6 +225,33 @@ test "a swap higher up is reckless if the heavier friend would be too much for a
   expect not round.is_reckless(:bambang, :swap(:ujang))
   set_legs(edit round, :dewi, 0)
   expect not round.team.is_anyone_slipping() and round.is_reckless(:bambang, :swap(:ujang))
+}
+
+// Whom Swap prefers, of these candidates.
+fn preferred(team: Team, candidates: [Friend], tired: Friend) -> Friend? {
+  var left = candidates.sorted_by(friend => (friend.weight - tired.weight).abs())
+  bearable = left.filter(friend => not team.after_swap(friend, tired).is_a_share_too_much())
+  if not bearable.is_empty() { left = bearable }
+  left.first_where(friend => can_stand_in(team, friend, tired)) else left.first()
+}
+
+test "whatever the player has done, Swap sends a safe helper if one is free" (
+  pole: Pole,
+  seed: u64,
+) {
+  set_time_limit(2m)
+  wander(pole, seed, round => {
+    team = round.team
+    free = Friend.all.filter(friend => is_free(team, friend))
+    for tired in team.tower.stack {
+      (helper, _) = call_for(round, tired, :swap) else continue
+      safe = free.filter(
+        friend => not would_overload(team, friend, below(team, tired))
+          and not round.is_reckless(friend, :swap(tired))
+      )
+      expect helper == preferred(team, if safe.is_empty() { free } else { safe }, tired)
+    }
+  })
 }
 
 // Every figure that a card shows, with who each button would send and whether it's striped.
