@@ -46,13 +46,21 @@ ground, on the tower's back or while hanging cleans nothing.
 Winning anything earns a star, half by value earns two, and everything earns three. Your best round
 on each pole is kept in the browser.
 
+### Whom Swap sends
+
+A friend is *too heavy* if their whole weight on the tower's back, as things stand, would put someone
+who'd bear it over 95% of their strength or past their grip. Anchors share it as usual, and a helper
+climbs over only those below the tired friend.
+
+A tired friend's Swap chooses among the free friends who aren't too heavy, and whose swap wouldn't be
+striped. If there are none, it chooses among all who are free. It prefers one who could bear the load
+with a fifth of their strength to spare, and then the nearest in weight.
+
 ### Tips
 
 - **What a tip says is true when it's shown.** If it has no move to offer, it lights no button.
-- **No tip sends up a friend who's too heavy,** to climb or to swap. A friend is *too heavy* if their
-  whole weight on the tower's back, as things stand, would put someone who'd bear it over 95% of
-  their strength or past their grip. Anchors share it as usual, and a helper climbs over only those
-  below the tired friend. The tips send the heaviest who isn't too heavy. If everyone is, they say so.
+- **No tip sends up a friend who's too heavy,** to climb or to swap. Climb is lit for the heaviest
+  who isn't. If everyone is, the tip says so.
 - **Someone who's hanging** with nothing to climb to or to grab is called back to the shoulders, or
   to the ground if there's no tower or they're too heavy for it. Until then, nobody is told to climb.
 - **Grab is lit for someone who's hanging** only if they can hold on until the knot is undone, and
@@ -97,6 +105,8 @@ on each pole is kept in the browser.
 - **The tips can miss a prize that's left below the top of the tower.** They say so, and don't take
   the tower down to get it.
 - **The tips don't use anchors for a tower that has room for all six,** as on the Independence Cup.
+- **Swap doesn't go by who's freshest.** It can send someone with tired arms or greasy hands while
+  fresher friends stand by.
 - **A swap takes no time** once the helper is there. It moves those above by up to 26 cm at once.
 - **Reach is measured from the pole,** on the tower's back as in the stack, so someone there can lean
   across a friend to a prize on the far side.
@@ -197,7 +207,8 @@ pole above them is *hanging*.
 - Which orders besides Anchor are allowed where, how a swap goes, and who is chosen for one.
 - That a round in which nobody rests in the stack goes as it did before a rest wiped the hands. Six
   whole rounds of random presses are compared with a record of how they went then, stripes included.
-  Six more with such rests were recorded afterward. None of the twelve has an anchor.
+  Six more with such rests were recorded afterward. None of the twelve has an anchor, and in all of
+  them Swap's helper is chosen as it was then, among all who are free.
 - That half by value earns the second star, and which orders are striped as reckless.
 - That each pole can be cleared. The tests play all three by following the tips. That's enough on
   the first pole. On the others it depends on your timing, and even a quick player can miss a prize.

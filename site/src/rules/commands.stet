@@ -51,6 +51,11 @@ pub proof fn pressing_twice_is_pressing_once(round: Round, friend: Friend, comma
     call_for(after_order(round, first.0, first.1), friend, command) is none
       or call_for(after_order(round, first.0, first.1), friend, command) == first
   }
+
+  // Once a helper has set off, no second one is looked for.
+  if call_for(round, friend, command) is some((helper, order)) and helper != friend {
+    prove is_being_relieved(after_order(round, helper, order).team, friend)
+  }
 }
 
 spec fn after_order(round: Round, friend: Friend, order: Order) -> Round {
@@ -72,8 +77,9 @@ pub fn next_to_relieve(team: Team) -> Friend? {
   waiting.max_by(friend => team.strain(friend))
 }
 
-// Of those who are free, and strong enough if any are, it's the nearest in weight. One who would
-// leave the base or an anchor with too great a share is the last resort.
+// Of those who are free, safe to send if any are, and then strong enough if any are, it's the
+// nearest in weight. One who would leave the base or an anchor with too great a share is the last
+// resort.
 pub fn substitute_for(team: Team, tired: Friend) -> Friend? {
   // Nobody is refused help while a friend is free, unless someone can still get to them.
   claim if result is none {
@@ -98,6 +104,7 @@ pub fn substitute_for(team: Team, tired: Friend) -> Friend? {
   free = Friend.all.filter(friend => is_free(team, friend))
   free.min_by(
     friend => (
+      not is_safe_helper(team, friend, tired),
       team.after_swap(friend, tired).is_a_share_too_much(),
       not can_stand_in(team, friend, tired),
       (friend.weight - tired.weight).abs(),

@@ -254,6 +254,14 @@ test "whatever the player has done, Swap sends a safe helper if one is free" (
   })
 }
 
+// The rounds below were recorded when a tired friend's Swap chose among all who were free.
+fn recorded_call(round: Round, friend: Friend, button: Command) -> (Friend, Order)? {
+  (who, order) = try call_for(round, friend, button)
+  if who == friend { return (who, order) }
+  free = Friend.all.filter(other => is_free(round.team, other))
+  (try preferred(round.team, free, friend), order)
+}
+
 // Every figure that a card shows, with who each button would send and whether it's striped.
 fn figures(round: Round, buttons: [Command]) -> List<Int> {
   team = round.team
@@ -263,7 +271,7 @@ fn figures(round: Round, buttons: [Command]) -> List<Int> {
     all.extend([team.load(friend), team.strength(friend), team.grip(friend)])
     all.extend([team.grip_needed(friend), team.grease.on_shirt(friend)])
     for button in buttons {
-      (who, order) = call_for(round, friend, button) else continue
+      (who, order) = recorded_call(round, friend, button) else continue
       all.extend([Int(button), Int(who), if round.is_reckless(who, order) { 1 } else { 0 }])
     }
   }
@@ -298,7 +306,7 @@ fn fingerprint(pole: Pole, seed: u64, lets_stack_rest: Bool = true) -> Int {
   while not round.is_over() {
     if round.team.tower.stack.is_empty() { rebuild(edit round, lets_stack_rest) }
     (friend, button) = (Friend.all[dice.below(6)], buttons[dice.below(7)])
-    if call_for(round, friend, button) is some((who, order)) { round.give(who, order) }
+    if recorded_call(round, friend, button) is some((who, order)) { round.give(who, order) }
     for _ in 0..=dice.below(20) { step(edit round, lets_stack_rest) }
     for figure in figures(round, buttons) { digest = (digest * 31 + figure) % 1_000_000_007 }
   }
