@@ -153,6 +153,10 @@ pole above them is *hanging*.
   nobody, no grease and no prize, and changes nobody's stamina. Pressing an order's button twice in
   the same tick does no more than pressing it once. A helper is found for a tired friend whenever
   someone is free and nobody is on the way.
+- **Who's sent up.** No tip tells a friend who's too heavy to climb the tower or to swap. A tired
+  friend's Swap picks nobody who's too heavy, or whose swap would be striped, while another who's
+  neither is free. As things stand, a friend from the ground who isn't too heavy makes none of the
+  others slip, at any height on the way up.
 - **Movement.** Nobody is ever below the ground, or has their shoulders past the top of the pole.
   While no swap is under way, nobody rises more than 4 cm in a tick, or drops more than 15.
 - **Grease.** What's on the pole, the shirts, the hands and the ground always adds up to what the
@@ -180,9 +184,10 @@ pole above them is *hanging*.
 
 ### Where the proofs stop
 
-- **The page, the tips and the stripes.** Nothing is proved about what's shown, suggested or saved,
-  or that the right score is entered as a record. A tip can be false, or end in a fall: see
-  REVIEWS.md.
+- **The page, the tips and the stripes.** Nothing is proved about what's shown or saved, or that the
+  right score is entered as a record. Of the tips, it's only proved whom they don't send up.
+- **Who's too heavy.** The proofs take that from the same code as the game does. That the line is at
+  95%, and that nobody lighter is held back, is only tested, against the rule in plain sums.
 - **The amounts.** The proofs say what follows from someone's strength, grip and the grip that they
   need, and which way those change. How large they are is only tested.
 - **Putting the steps together.** The rules on wiping are proved of one friend's turn, and the rates
@@ -204,7 +209,7 @@ pole above them is *hanging*.
 - The amounts: how much strength, grip and stamina each order, load, coat of grease and fall gives
   or takes, how fast people move, and how much grease comes off the pole, is rubbed off on the
   ground or seeps onto hands.
-- Which orders besides Anchor are allowed where, how a swap goes, and who is chosen for one.
+- Which orders besides Anchor are allowed where, how a swap goes, and which helper Swap prefers.
 - That a round in which nobody rests in the stack goes as it did before a rest wiped the hands. Six
   whole rounds of random presses are compared with a record of how they went then, stripes included.
   Six more with such rests were recorded afterward. None of the twelve has an anchor, and in all of

@@ -292,6 +292,9 @@ pub fn Team.is_swap_too_heavy(self, helper: Friend, tired: Friend) -> Bool {
 
 // How things would stand with a friend's whole weight on the tower's back, at that height.
 fn Team.with_climber_at(self, friend: Friend, feet: Height) -> Team {
+  claim never panics
+  claim terminates
+
   var after = copy self
   after.tower.move(friend, :clinging(feet))
   after.climber(friend).begin(:climb)
@@ -383,4 +386,91 @@ pub proof fn shares_go_by_legs(team: Team, base: Friend, anchor: Friend) {
   claim team.load(anchor) * legs
     <= team.load_alone(base) * anchor.legs
     < (team.load(anchor) + 1) * legs
+}
+
+// As things stand, a friend who overloads nobody makes nobody slip, at any height on the way there.
+pub proof fn a_light_friend_fells_nobody(
+  team: Team,
+  friend: Friend,
+  goal: Height,
+  feet: Height,
+  other: Friend,
+) {
+  require team.footing(friend) is :ground, feet <= goal <= team.tower.top()
+  require team.overloaded_by(friend, goal) is none
+  require other != friend, team.slip(other) is none
+
+  claim team.with_climber_at(friend, feet).slip(other) is none
+
+  spec on_the_way = team.with_climber_at(friend, feet)
+  spec there = team.with_climber_at(friend, goal)
+  a_climber_only_adds_weight(team, friend, feet, other)
+  a_climber_only_adds_weight(team, friend, goal, other)
+  if team.tower.base() is some(base) {
+    a_climber_only_adds_weight(team, friend, feet, base)
+    a_climber_only_adds_weight(team, friend, goal, base)
+    if on_the_way.bears(other, friend) {
+      prove there.bears(other, friend)
+      same_weight_is_same_load(on_the_way, there, other)
+      prove there.load(other) <= there.strength(other)
+      prove there.grip_needed(other) <= there.grip(other)
+      prove on_the_way.grip_needed(other) == there.grip_needed(other)
+    } else {
+      same_weight_is_same_load(on_the_way, team, other)
+      prove on_the_way.grip_needed(other) == team.grip_needed(other)
+    }
+  }
+}
+
+proof fn a_climber_only_adds_weight(team: Team, friend: Friend, feet: Height, other: Friend) {
+  require team.footing(friend) is :ground, other != friend, feet <= team.tower.top()
+
+  spec after = team.with_climber_at(friend, feet)
+  claim after.tower.stack == team.tower.stack and after.footing(friend) is :back
+  claim after.tower.feet(friend) == feet and after.tower.feet(other) == team.tower.feet(other)
+  claim every anyone: Friend {
+    anyone == friend or after.footing(anyone) == team.footing(anyone)
+  }
+
+  claim after.grip(other) == team.grip(other) and after.strength(other) == team.strength(other)
+  claim after.load_alone(other)
+    == team.load_alone(other) + if after.weighs_on(friend, other) { friend.weight } else { 0 }
+
+  prove every anyone: Friend {
+    anyone == friend or after.footing(anyone) == team.footing(anyone)
+  }
+
+  prove every anyone: Friend {
+    anyone == friend or after.pole_percent(anyone) == team.pole_percent(anyone)
+  }
+
+  prove every anyone: Friend { anyone == friend or after.grip(anyone) == team.grip(anyone) }
+  prove every anyone: Friend {
+    anyone == friend or pressure(after, anyone, other) == pressure(team, anyone, other)
+  }
+
+  prove pressure(team, friend, other) == 0
+  prove pressure(after, friend, other)
+    == if after.weighs_on(friend, other) { friend.weight } else { 0 }
+}
+
+// With the same stack and the same anchors, the same weight makes the same load.
+proof fn same_weight_is_same_load(one: Team, two: Team, friend: Friend) {
+  require one.tower.stack == two.tower.stack
+  require every other: Friend {
+    (one.footing(other) is :anchor) == (two.footing(other) is :anchor)
+  }
+
+  require if one.footing(friend) is :anchor and one.tower.base() is some(base) {
+    one.load_alone(base) == two.load_alone(base)
+  } else {
+    one.load_alone(friend) == two.load_alone(friend)
+  }
+
+  claim one.load(friend) == two.load(friend)
+
+  if one.tower.base() is some(base) and one.load_alone(base) == two.load_alone(base) {
+    prove one.legs_with_anchors(base) == two.legs_with_anchors(base)
+    prove every other: Friend { one.share(other, base) == two.share(other, base) }
+  }
 }

@@ -76,6 +76,9 @@ pub fn Tower.join(edit self, friend: Friend) {
 pub fn Tower.move(edit self, friend: Friend, to: Place) {
   require to is not :stacked(_)
   claim @place(friend) == to and @stack.size <= old @stack.size
+  claim old @place(friend) is :stacked(_)
+    or (@stack == old @stack
+      and every other: Friend { other == friend or @place(other) == old @place(other) })
   claim every other: Friend { other == friend or @feet(other) == old @feet(other) }
   claim every other: Friend {
     other == friend
