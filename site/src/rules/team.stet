@@ -436,20 +436,11 @@ proof fn a_climber_only_adds_weight(team: Team, friend: Friend, feet: Height, ot
   claim after.load_alone(other)
     == team.load_alone(other) + if after.weighs_on(friend, other) { friend.weight } else { 0 }
 
-  prove every anyone: Friend {
-    anyone == friend or after.footing(anyone) == team.footing(anyone)
-  }
-
-  prove every anyone: Friend {
-    anyone == friend or after.pole_percent(anyone) == team.pole_percent(anyone)
-  }
-
   prove every anyone: Friend { anyone == friend or after.grip(anyone) == team.grip(anyone) }
   prove every anyone: Friend {
     anyone == friend or pressure(after, anyone, other) == pressure(team, anyone, other)
   }
 
-  prove pressure(team, friend, other) == 0
   prove pressure(after, friend, other)
     == if after.weighs_on(friend, other) { friend.weight } else { 0 }
 }
