@@ -127,6 +127,20 @@ test "Swap on a tired friend's card sends one helper, however often it's pressed
   expect is_on(tab, "Brace, Butet") and is_on(tab, "Brace, Agus") and is_on(tab, "Rest, Bambang")
 }
 
+test "Swap on a tired friend's card sends a helper whom those below can bear" {
+  set_time_limit(2m)
+  tab = start_round()
+  stack_up(tab, ["Wayan", "Butet"])
+  tab.click("Rest, Butet")
+  wait(2s)
+  expect force(tab, "wayan", "Load") == (76, 142)
+  tab.click("Swap, Butet")
+  expect text_of(tab, "#dewi small") == "52 kg, off to help Butet"
+  wait(4s)
+  expect tab.name_of(css("#scene")).ends_with("From the ground up: Wayan, Dewi")
+  expect tab.count(css(".toast")) == 0
+}
+
 test "Swap on a helper's card sends them to one friend, however often it's pressed" {
   tab = start_round()
   stack_up(tab, ["Bambang", "Agus"])

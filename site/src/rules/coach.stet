@@ -253,7 +253,7 @@ fn build_tower(round: Round) -> Advice? {
   waiting = resting(team).filter(friend => has_room_for(round, friend))
   next = waiting.first_where(friend => not team.is_too_heavy_to_stack(friend)) else {
     weak = try team.overloaded_by(try waiting.last(), team.tower.top())
-    words = "Those who are waiting are too heavy for {weak.title}. Swap in stronger legs, or lighten the load."
+    words = "Those who are waiting are too heavy for {weak.title}. The tower needs shoring up."
     return Advice { words }
   }
 

@@ -467,7 +467,7 @@ test "when everyone is too heavy, the tips say so and send nobody" {
   // Dewi has wiped enough.
   round.give(:dewi, :brace)
   expect advise(round) == Advice {
-    words: "Those who are waiting are too heavy for Ujang. Swap in stronger legs, or lighten the load.",
+    words: "Those who are waiting are too heavy for Ujang. The tower needs shoring up.",
   }
 }
 

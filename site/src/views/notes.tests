@@ -119,3 +119,29 @@ test "the tip lights up the button that it names, until tips are switched off" {
   tab.click("Tips")
   expect tab.count(css(".advised")) == 0 and text_of(tab, ".coach p").contains("on your own")
 }
+
+test "the lit Climb is for a friend whom the tower can bear" {
+  tab = start_round()
+  stack_up(tab, ["Ujang"])
+  expect text_of(tab, ".coach p") == "Add another pair of shoulders. Tell Wayan to climb."
+  expect tab.name_of(css(".advised")) == "Climb, Wayan"
+}
+
+test "a friend who's left hanging is called back to the shoulders" {
+  set_time_limit(2m)
+  tab = start_round()
+  stack_up(tab, ["Wayan"])
+  tab.click("Wipe, Wayan")
+  wait(8s)
+  tab.click("Rest, Wayan")
+  stack_up(tab, ["Ujang"])
+  tab.click("Wipe, Ujang")
+  wait(6s)
+  tab.click("Climb, Ujang")
+  wait(400ms)
+  tab.click("Brace, Ujang")
+  wait(2s)
+  expect text_of(tab, ".coach p")
+    == "Ujang is hanging, and tiring. Rest, to come back down to the shoulders."
+  expect tab.name_of(css(".advised")) == "Rest, Ujang"
+}
