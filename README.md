@@ -10,12 +10,6 @@ It's written in Stet, whose pages are experimental. It has only been tried in Ch
     stet prove
     stet test           # the page's tests need Chromium
 
-## Open question for the owner
-
-**Can hands be wiped on a soaked shirt?** A shirt holds 320 g at most, and a long wipe fills both it
-and the hands. Today a rest still cleans those hands, and what the shirt can't take drops to the
-ground, as in a slide. They could stay greasy instead, but then five seconds wouldn't always do.
-
 ## How to play
 
 Pick one of three poles, and give orders from the friends' cards. Or pick a friend with the keys
@@ -27,7 +21,7 @@ pole, tips light up a good next move.
 | Climb | Goes up to the top of the tower. From the top, shins on up the pole alone |
 | Brace | Locks the knees and hugs the pole, which then takes some of the weight. It tires the arms |
 | Wipe | Rubs the pole's grease onto a shirt. On the ground, rubs the shirt and hands clean |
-| Rest | Recovers, with a looser grip. In the stack, wipes the hands on the shirt. Someone who's hanging slides back to the shoulders |
+| Rest | Recovers, with a looser grip, though legs under a heavy load tire even so. In the stack, wipes the hands on the shirt. Someone who's hanging slides back to the shoulders |
 | Grab | Unties the most valuable prize in reach, and starts afresh if that becomes another one |
 | Swap | Changes a tired friend in the tower for one from the ground |
 | Down | Slides to the ground. Anyone above has to hang on alone |
@@ -39,9 +33,9 @@ is easier. A soaked shirt can wipe no more, and what it scrapes off in a slide d
 
 Grease seeps from a shirt onto the hands, where it costs up to a quarter of the grip. A friend who
 rests in the stack, the base included, wipes 120 mg a tick back onto their own shirt, and nothing
-seeps meanwhile. What a soaked shirt can't take drops to the ground. So five seconds' rest cleans any
-hands, and they stay clean until the friend takes another order or leaves the stack. Resting on the
-ground, on the tower's back or while hanging cleans nothing.
+seeps meanwhile. Hands come clean on a soaked shirt too, and what it can't take drops to the ground.
+So five seconds' rest cleans any hands, and they stay clean until the friend takes another order or
+leaves the stack. Resting on the ground, on the tower's back or while hanging cleans nothing.
 
 Winning anything earns a star, half by value earns two, and everything earns three. Your best round
 on each pole is kept in the browser.
@@ -61,8 +55,9 @@ with a fifth of their strength to spare, and then the nearest in weight.
 - **What a tip says is true when it's shown.** If it has no move to offer, it lights no button.
 - **No tip sends up a friend who's too heavy,** to climb or to swap. Climb is lit for the heaviest
   who isn't. If everyone is, the tip says so.
-- **Someone who's hanging** with nothing to climb to or to grab is called back to the shoulders, or
-  to the ground if there's no tower or they're too heavy for it. Until then, nobody is told to climb.
+- **Someone who's hanging** is called back if they're losing their hold, or have stopped climbing and
+  have nothing to grab. They come back to the shoulders, or to the ground if there's no tower or
+  they're too heavy for it. Nobody is told to climb while someone hangs.
 - **Grab is lit for someone who's hanging** only if they can hold on until the knot is undone, and
   isn't called off while that's so. Each prize's knot is judged by itself.
 - **The top friend is sent on alone** only if there's a prize above them, and the tower is full or
@@ -102,8 +97,11 @@ with a fifth of their strength to spare, and then the nearest in weight.
   sending an anchor who's too tired for their share.
 - **A tower can still tire and fall during a climb,** even one that a tip suggested. Who's too heavy
   goes by how things stand when the friend sets off.
-- **The tips can miss a prize that's left below the top of the tower.** They say so, and don't take
-  the tower down to get it.
+- **A tip to grab, wipe or rest in the stack looks only as far ahead as the stripes do.** It takes
+  away the pole's help, so someone who's near their limit can slip a few seconds later.
+- **Clearing the taller poles by the tips depends on timing.**
+- **The tips can miss a prize that's left below the top of the tower.** They don't take the
+  tower down to get it.
 - **The tips don't use anchors for a tower that has room for all six,** as on the Independence Cup.
 - **Swap doesn't go by who's freshest.** It can send someone with tired arms or greasy hands while
   fresher friends stand by.
@@ -219,7 +217,8 @@ pole above them is *hanging*.
   the first pole. On the others it depends on your timing, and even a quick player can miss a prize.
 - That what a tip says is true, and that any order it names has a button, whatever the player has
   done. Tests check each tip in rounds that mix tips with random presses.
-- When the tips light or call off the Grab of someone who's hanging.
+- When the tips light or call off the Grab of someone who's hanging, call them back, or send the top
+  friend on alone.
 - When the tips suggest Anchor, and that they never call an anchor away if someone would slip for it.
 - What the page shows. Tests read back the figures on the cards, the ledger and the results, and
   sample the canvas for the wiped pole, a climber, the anchors, a prize, the bars and the photo.

@@ -157,7 +157,7 @@ fn call_back(round: Round, friend: Friend, why: Str) -> Advice? {
   suggest(round, friend, :rest, "{why} Rest, to come back down to the shoulders.")
 }
 
-// Hanging tires the arms, so nobody is left to do it with nothing to climb to or to grab.
+// Hanging tires the arms, so nobody is left there who isn't climbing or grabbing.
 fn end_hang(round: Round) -> Advice? {
   friend = try Friend.all.first_where(friend => round.team.footing(friend) is :hanging)
   call_back(round, friend, "{friend.title} is hanging, and tiring.")
