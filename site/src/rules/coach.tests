@@ -253,12 +253,6 @@ fn facts_of_friend(round: Round, next: Team, friend: Friend) -> List<(Text, Bool
   is_prize_above = left.any(hung => hung.height > shoulders)
   may_leave =
     is_on_top and is_prize_above and Friend.all.all(it => team.footing(it) is not :hanging)
-  is_losing_grip = if order is :grab {
-    not outlasts_knot(round, friend)
-  } else {
-    team.grip(friend) < friend.weight + 3
-  }
-
   var without = copy team
   without.climber(friend).begin(:rest)
 
@@ -268,7 +262,7 @@ fn facts_of_friend(round: Round, next: Team, friend: Friend) -> List<(Text, Bool
       "do without {name}",
       footing is :anchor and without.sharers().all(it => without.slip(it) is none),
     ),
-    ("{name} can't hang on much longer", is_hanging and is_losing_grip),
+    ("{name} can't hang on much longer", is_hanging and falls_within(round, friend, 5)),
     (
       "{name} is hanging, and tiring",
       is_hanging and next.climber(friend).arms <= max(now.arms - 1, 0),
@@ -303,6 +297,16 @@ fn facts_of_friend(round: Round, next: Team, friend: Friend) -> List<(Text, Bool
   }
 
   facts
+}
+
+fn falls_within(round: Round, friend: Friend, seconds: Int) -> Bool {
+  var after = copy round
+  for _ in 0..seconds * ticks_a_second {
+    if after.team.slip(friend) is not none { return true }
+    after.tick()
+  }
+
+  false
 }
 
 fn is_everyone_too_heavy_for(team: Team, bearer: Friend) -> Bool {
