@@ -105,8 +105,7 @@ fn has_room_for(round: Round, friend: Friend) -> Bool {
 fn rescue(round: Round) -> Advice? {
   team = round.team
   for friend in Friend.all {
-    if team.footing(friend) is not :hanging or not is_losing_hold(round, friend) { continue }
-    why = "{friend.title} can't hang on much longer."
+    why = reason_to_stop_hanging(round, friend) else continue
     if call_back(round, friend, why) is some(advice) { return advice }
   }
 
@@ -123,10 +122,18 @@ fn rescue(round: Round) -> Advice? {
   )
 }
 
-// Someone who's untying a prize only has to outlast the knot.
-fn is_losing_hold(round: Round, friend: Friend) -> Bool {
-  if round.team.climber(friend).order is :grab { return foresee_grab(round, friend) is :slips }
-  round.team.grip(friend) < friend.weight + 3
+fn reason_to_stop_hanging(round: Round, friend: Friend) -> Text? {
+  team = round.team
+  if team.footing(friend) is not :hanging { return none }
+
+  // Someone who's untying a prize only has to outlast the knot.
+  if team.climber(friend).order is :grab {
+    if foresee_grab(round, friend) is :slips { return "{friend.title} can't hang on much longer." }
+  } else if team.grip(friend) < friend.weight + 3 {
+    return "{friend.title} is barely holding on."
+  }
+
+  none
 }
 
 // It's `too_late` if another friend gets the prize first, or the clock runs out.

@@ -267,6 +267,7 @@ fn facts_of_friend(round: Round, next: Team, friend: Friend) -> List<(Text, Bool
       "{name} is hanging, and tiring",
       is_hanging and next.climber(friend).arms <= max(now.arms - 1, 0),
     ),
+    ("{name} is barely holding on", is_hanging and team.strain(friend) >= 90),
     ("{name} is still hanging", is_hanging),
     ("{name} is close to slipping", team.strain(friend) >= 80),
     ("Wait for {name} to get clear", footing is :off),
