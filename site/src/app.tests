@@ -53,6 +53,27 @@ test "someone on the tower's back is shown to need grip, and to weigh on the fri
   expect force(tab, "ujang", "Grip").0 == 44 / 6 and force(tab, "bambang", "Load").0 == 44
 }
 
+test "a card says what a friend is doing, from hanging on to cleaning up" {
+  set_time_limit(2m)
+  tab = start_round()
+  stack_up(tab, ["Ujang"])
+  tab.click("Wipe, Ujang")
+  wait(8s)
+  tab.click("Climb, Ujang")
+  wait(400ms)
+  tab.click("Brace, Ujang")
+  tab.click("Pause")
+  expect text_of(tab, "#ujang small") == "44 kg, hanging on"
+  tab.click("Rest, Ujang")
+  expect text_of(tab, "#ujang small") == "44 kg, sliding back"
+  tab.click("Down, Ujang")
+  expect text_of(tab, "#ujang small") == "44 kg, coming down"
+  tab.click("Resume")
+  wait(1s)
+  tab.click("Wipe, Ujang")
+  expect text_of(tab, "#ujang small") == "44 kg, cleaning up"
+}
+
 test "a pause stops the clock, and an order that's given in it is followed afterward" {
   tab = start_round()
   wait(2500ms)

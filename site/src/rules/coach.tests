@@ -512,3 +512,79 @@ test "someone who hangs above legs that can't bear them is called down to the gr
   set_legs(edit round, :agus, 0)
   expect round.team.strength(:agus) == 63 and advise(round).call == (Friend.wayan, Order.down)
 }
+
+fn butet_wiping_for(ticks: Int) -> Round {
+  var round = stacked([:bambang, :butet])
+  round.give(:butet, :wipe)
+  wait_ticks(edit round, ticks)
+  round
+}
+
+test "a wiper is kept at it until the tick at which the pole is clean enough" {
+  expect advise(butet_wiping_for(157)).words == "That's it, Butet. Keep wiping."
+  expect advise(butet_wiping_for(158)).words == "That will do. Brace, Butet, and let the pole help."
+}
+
+test "someone who stops wiping early is only sent back to it if the pole is still slick" {
+  (ticks, words) = each(
+    (103, "The pole is slick where Butet is holding it. Wipe it!"),
+    (104, "Add another pair of shoulders. Tell Agus to climb."),
+  )
+  var round = butet_wiping_for(ticks)
+  round.give(:butet, :brace)
+  expect advise(round).words == words
+}
+
+test "someone who's hanging is barely holding on once they have under 3 kg of grip to spare" {
+  var round = stacked([:ujang])
+  round.give(:ujang, :wipe)
+  wait_ticks(edit round, 160)
+  round.give(:ujang, :climb)
+  wait_ticks(edit round, 8)
+  round.give(:ujang, :brace)
+  tiring = Advice {
+    words: "Ujang is hanging, and tiring. Slide down to the ground.",
+    call: (:ujang, :down),
+  }
+
+  expect advise(round) == tiring
+  wait_ticks(edit round, 443)
+  expect round.team.grip(:ujang) == 47 and advise(round) == tiring
+  round.tick()
+  expect round.team.grip(:ujang) == 46
+    and advise(round) == Advice {
+      words: "Ujang is barely holding on. Slide down to the ground.",
+      call: (:ujang, :down),
+    }
+}
+
+test "the tips suggest a swap from 80% of someone's strength" {
+  var round = stacked([:dewi, :agus])
+  round.give(:agus, :wipe)
+  wait_ticks(edit round, 160)
+  round.give(:agus, :rest)
+  wait_ticks(edit round, 704)
+  expect (round.team.load(:dewi), round.team.strength(:dewi)) == (68, 86)
+  expect advise(round)
+    == Advice { words: "Those who are waiting are too heavy for Dewi. The tower needs shoring up." }
+
+  round.tick()
+  expect (round.team.load(:dewi), round.team.strength(:dewi)) == (68, 85)
+  expect advise(round)
+    == Advice { words: "Dewi is close to slipping. Swap Wayan in!", call: (:wayan, :swap(:dewi)) }
+}
+
+test "the next to climb is given a moment until their arms are back at 90%" {
+  var round = stacked([:bambang])
+  run(edit round, 60)
+  round.give(:bambang, :down)
+  run(edit round, 1)
+  round.give(:bambang, :wipe)
+  run(edit round, 1)
+  round.give(:bambang, :rest)
+  wait_ticks(edit round, 120)
+  expect round.team.climber(:bambang).arms * 100 / fresh == 89
+  expect advise(round).words == "Give Bambang a moment."
+  round.tick()
+  expect advise(round).words == "The heaviest go at the bottom. Tell Bambang to climb."
+}

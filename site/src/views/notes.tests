@@ -145,3 +145,22 @@ test "a friend who's left hanging is called back to the shoulders" {
     == "Ujang is hanging, and tiring. Rest, to come back down to the shoulders."
   expect tab.name_of(css(".advised")) == "Rest, Ujang"
 }
+
+test "a tip to swap lights the Swap of both friends, and nothing else" {
+  set_time_limit(2m)
+  tab = start_round()
+  tab.resize(860, 560)
+  stack_up(tab, ["Dewi", "Agus"])
+  tab.click("Wipe, Agus")
+  wait(8s)
+  tab.click("Rest, Agus")
+  wait(34s)
+  expect text_of(tab, "#dewi .force") == "Load 68/86" and tab.count(css(".advised")) == 0
+  expect text_of(tab, ".coach p")
+    == "Those who are waiting are too heavy for Dewi. The tower needs shoring up."
+
+  wait(2s)
+  expect text_of(tab, "#dewi .force") == "Load 68/85" and tab.count(css(".advised")) == 2
+  expect text_of(tab, ".coach p") == "Dewi is close to slipping. Swap Wayan in!"
+  expect text_of(tab, "#dewi .advised") == "Swap" and text_of(tab, "#wayan .advised") == "Swap"
+}

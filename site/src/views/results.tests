@@ -29,6 +29,32 @@ test "following the tips wins everything, and the record outlasts a reload" {
   expect tab.name_of(css("#lane .stars")) == "3 of 3 stars" and tab.count(css(".best")) == 1
 }
 
+test "half of the prizes by value is a fine haul, and opens the way to the next pole" {
+  set_time_limit(2m)
+  tab = start_round()
+  tab.resize(860, 560)
+
+  // The flag is worth more than all of the rest.
+  while not text_of(tab, ".winnings").starts_with("Rp 1,") {
+    if tab.count(css(".advised")) == 1 { tab.click(css(".advised")) }
+    wait(1s)
+  }
+
+  call_it_a_day(tab)
+  expect tab.texts(css("li b")).has("Flag") and text_of(tab, ".total b") == "Rp 1,215,000"
+  expect tab.name_of(css(".stars")) == "2 of 3 stars" and text_of(tab, "h1") == "A fine haul"
+  expect tab.is_visible("On to the Village Square")
+}
+
+test "the story has one tumble in the singular" {
+  tab = start_round()
+  stack_up(tab, ["Bambang", "Butet"])
+  tab.click("Climb, Butet")
+  wait(2s)
+  call_it_a_day(tab)
+  expect text_of(tab, ".story").contains(" of climbing, 1 tumble, and ")
+}
+
 test "the results say who took each prize, and a worse round leaves the record alone" {
   set_time_limit(2m)
   tab = start_round()
@@ -41,6 +67,8 @@ test "the results say who took each prize, and a worse round leaves the record a
   expect tab.texts(css("li span")) == ["Rp 25,000", "Rp 40,000"]
   expect text_of(tab, ".total b") == "Rp 65,000" and tab.is_visible("New best")
   expect tab.name_of(css(".stars")) == "1 of 3 stars"
+  expect text_of(tab, "h1") == "Something to take home"
+  expect not tab.is_visible("On to the Village Square")
 
   tab.click("Try again")
   expect text_of(tab, ".tally") == "0 of 6 prizes" and is_on(tab, "Rest, Bambang")
