@@ -1,5 +1,6 @@
 // What a sensible onlooker would suggest next. The page shows it, and tests follow it to check that
 // the game can be won.
+import ./after_swap
 import ./climber { Order, fresh, ticks_a_second }
 import ./commands
 import ./friends { Friend }
@@ -8,6 +9,7 @@ import ./motion
 import ./poles { Pole }
 import ./round { Round }
 import ./team { Team }
+import ./way_up
 
 // The strain at which someone needs help.
 const close_to_slipping = 80
@@ -20,11 +22,11 @@ pub data Advice { words: Text, call: (Friend, Order)? = none }
 pub fn advise(round: Round) -> Advice {
   // No tip sends up a friend who's too heavy. One who climbs from the stack weighs on nobody.
   claim if result.call is some((friend, :climb)) {
-    round.team.footing(friend) is :stack or not round.team.is_too_heavy_to_stack(friend)
+    round.team.footing(friend) is :stack or not way_up.is_too_heavy_to_stack(round.team, friend)
   }
 
   claim if result.call is some((helper, :swap(tired))) {
-    not round.team.is_too_heavy_to_relieve(helper, tired)
+    not way_up.is_too_heavy_to_relieve(round.team, helper, tired)
   }
 
   call_anchor(round)
@@ -82,7 +84,8 @@ fn call_anchor(round: Round) -> Advice? {
 fn release_anchor(round: Round) -> Advice? {
   team = round.team
   heaviest = Friend.all.first_where(
-    friend => team.footing(friend) is :ground | :anchor and not team.is_too_heavy_to_stack(friend)
+    friend => team.footing(friend) is :ground | :anchor
+      and not way_up.is_too_heavy_to_stack(team, friend)
   )
   for friend in Friend.all {
     if team.footing(friend) is not :anchor { continue }
@@ -112,8 +115,12 @@ fn rescue(round: Round) -> Advice? {
   tired = try commands.next_to_relieve(team)
   if team.strain(tired) < close_to_slipping { return none }
   helper = try commands.substitute_for(team, tired)
-  if not is_ready(team, helper) or not commands.can_stand_in(team, helper, tired) { return none }
-  if team.is_too_heavy_to_relieve(helper, tired) { return none }
+  if not is_ready(team, helper)
+      or not after_swap.would_have_strength_to_spare(team, helper, tired) {
+    return none
+  }
+
+  if way_up.is_too_heavy_to_relieve(team, helper, tired) { return none }
   suggest(
     round,
     helper,
@@ -157,7 +164,7 @@ fn foresee_grab(round: Round, friend: Friend) -> Grab {
 
 // Brings down someone who's hanging, onto the shoulders if there are any that can bear them.
 fn call_back(round: Round, friend: Friend, why: Str) -> Advice? {
-  if round.team.tower.stack.is_empty() or round.team.is_too_heavy_to_stack(friend) {
+  if round.team.tower.stack.is_empty() or way_up.is_too_heavy_to_stack(round.team, friend) {
     return suggest(round, friend, :down, "{why} Slide down to the ground.")
   }
 
@@ -258,8 +265,8 @@ fn clean_pole(round: Round) -> Advice? {
 fn build_tower(round: Round) -> Advice? {
   team = round.team
   waiting = resting(team).filter(friend => has_room_for(round, friend))
-  next = waiting.first_where(friend => not team.is_too_heavy_to_stack(friend)) else {
-    weak = try team.overloaded_by(try waiting.last(), team.tower.top())
+  next = waiting.first_where(friend => not way_up.is_too_heavy_to_stack(team, friend)) else {
+    weak = try way_up.overloaded_by(team, try waiting.last(), team.tower.top())
     words = "Those who are waiting are too heavy for {weak.title}. The tower needs shoring up."
     return Advice { words }
   }

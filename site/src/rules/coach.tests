@@ -1,7 +1,7 @@
 import random
 import ./commands { Command, call_for }
 import ./round { anchored_by, build, leave_only, loaded_base, run, set_legs }
-import ./team { below, overloaded, would_overload }
+import ./way_up { below, overloaded, would_overload }
 
 // Plays to the end, and looks up to follow the advice once in so many ticks.
 fn follow_advice(pole: Pole, delay: Int) -> Round {
@@ -494,7 +494,8 @@ test "whatever the player has done, no tip sends up a friend who's too heavy" (
     for friend in Friend.all.filter(
       friend => team.footing(friend) is :ground | :anchor | :hanging
     ) {
-      expect team.is_too_heavy_to_stack(friend) == would_overload(team, friend, team.tower.stack)
+      expect way_up.is_too_heavy_to_stack(team, friend)
+        == would_overload(team, friend, team.tower.stack)
     }
   })
 }

@@ -1,8 +1,10 @@
 // The buttons on each friend's card, and the order that each one gives.
+import ./after_swap
 import ./climber { Order }
 import ./friends { Friend }
 import ./round { Round }
 import ./team { Team }
+import ./way_up
 
 pub table Command | title: Str | about: Str {
   climb           | "Climb"    | "Go up to the top of the tower. From the top, shin on up the pole alone."
@@ -77,9 +79,13 @@ pub fn next_to_relieve(team: Team) -> Friend? {
   waiting.max_by(friend => team.strain(friend))
 }
 
-// Of those who are free, safe to send if any are, and then strong enough if any are, it's the
-// nearest in weight. One who would leave the base or an anchor with too great a share is the last
-// resort.
+// Which of the free friends to send. Each preference only decides among those whom the ones before
+// it can't tell apart:
+// 1. One who's safe: not too heavy on the way up, and with no legs giving way afterward.
+// 2. One who'd leave neither the base nor an anchor with too great a share. Any safe helper does,
+//    so this only matters when none is safe.
+// 3. One who'd have strength to spare.
+// 4. The nearest in weight.
 pub fn substitute_for(team: Team, tired: Friend) -> Friend? {
   // Nobody is refused help while a friend is free, unless someone can still get to them.
   claim if result is none {
@@ -105,30 +111,18 @@ pub fn substitute_for(team: Team, tired: Friend) -> Friend? {
   free.min_by(
     friend => (
       not is_safe_helper(team, friend, tired),
-      team.after_swap(friend, tired).is_a_share_too_much(),
-      not can_stand_in(team, friend, tired),
+      after_swap.would_a_share_be_too_much(team, friend, tired),
+      not after_swap.would_have_strength_to_spare(team, friend, tired),
       (friend.weight - tired.weight).abs(),
     )
   )
 }
 
-// The tower can bear them on the way up, and once they're in.
 fn is_safe_helper(team: Team, friend: Friend, tired: Friend) -> Bool {
-  not team.is_too_heavy_to_relieve(friend, tired) and not team.is_swap_too_heavy(friend, tired)
+  not way_up.is_too_heavy_to_relieve(team, friend, tired)
+    and not after_swap.would_legs_give_way(team, friend, tired)
 }
 
 pub fn is_free(team: Team, friend: Friend) -> Bool {
   team.footing(friend) is :ground and team.climber(friend).order is :rest | :wipe
-}
-
-// They'd have strength to spare, and so would any anchors who shared the load with them.
-pub fn can_stand_in(team: Team, friend: Friend, tired: Friend) -> Bool {
-  after = team.after_swap(friend, tired)
-  sharers = after.sharers()
-  if not sharers.has(friend) { return is_comfortable(team, friend, team.load_alone(tired)) }
-  sharers.all(sharer => is_comfortable(team, sharer, after.load(sharer)))
-}
-
-fn is_comfortable(team: Team, friend: Friend, load: Int) -> Bool {
-  load * 100 <= team.strength(friend) * 80
 }

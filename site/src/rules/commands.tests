@@ -3,7 +3,8 @@ import ./coach { wander }
 import ./grease { full_coat }
 import ./poles { Pole }
 import ./round { anchored_by, build, loaded_base, loads, run, set_legs }
-import ./team { below, stacked_team, would_overload }
+import ./team { stacked_team }
+import ./way_up { below, would_overload }
 
 fn three_high() -> Round {
   var round = Round(:lane)
@@ -31,13 +32,15 @@ test "a swap passes over the friend who is most like them, if the load would be 
   // Bambang is the nearest in weight. The load is 120 kg, which is 80% of 150.
   team.climber(:bambang).legs = 47_700
   expect team.strength(:bambang) == 151 and substitute_for(team, :butet) == :bambang
-  expect can_stand_in(team, :bambang, :butet)
+  expect after_swap.would_have_strength_to_spare(team, :bambang, :butet)
   team.climber(:bambang).legs = 47_000
-  expect team.strength(:bambang) == 148 and not can_stand_in(team, :bambang, :butet)
+  expect team.strength(:bambang) == 148
+    and not after_swap.would_have_strength_to_spare(team, :bambang, :butet)
   var braced = copy team
   braced.climber(:bambang).begin(:brace)
   braced.climber(:bambang).legs = 36_000
-  expect braced.strength(:bambang) == 150 and can_stand_in(braced, :bambang, :butet)
+  expect braced.strength(:bambang) == 150
+    and after_swap.would_have_strength_to_spare(braced, :bambang, :butet)
 
   // Without Dewi it's 68 kg, which Wayan can bear and Bambang now can't.
   team.tower.move(:dewi, :sprawled)
@@ -230,9 +233,10 @@ test "a swap higher up is reckless if the heavier friend would be too much for a
 // Whom Swap prefers, of these candidates.
 fn preferred(team: Team, candidates: [Friend], tired: Friend) -> Friend? {
   var left = candidates.sorted_by(friend => (friend.weight - tired.weight).abs())
-  bearable = left.filter(friend => not team.after_swap(friend, tired).is_a_share_too_much())
+  bearable = left.filter(friend => not after_swap.would_a_share_be_too_much(team, friend, tired))
   if not bearable.is_empty() { left = bearable }
-  left.first_where(friend => can_stand_in(team, friend, tired)) else left.first()
+  left.first_where(friend => after_swap.would_have_strength_to_spare(team, friend, tired))
+    else left.first()
 }
 
 test "whatever the player has done, Swap sends a safe helper if one is free" (

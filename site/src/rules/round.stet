@@ -1,4 +1,5 @@
 // One round of the game. Only an order, a tick or calling it a day can change it.
+import ./after_swap
 import ./climber { Climber, Order, ticks_a_second }
 import ./friends { Friend, team_size }
 import ./grease { band_height, flows_on, full_coat }
@@ -199,7 +200,7 @@ pub fn Round.give(edit self, friend: Friend, order: Order) {
 // Whether an order would make someone slip as soon as it was followed.
 pub fn Round.is_reckless(self, friend: Friend, order: Order) -> Bool {
   if order is :swap(tired) {
-    if @team.is_swap_too_heavy(friend, tired) { return true }
+    if after_swap.would_legs_give_way(@team, friend, tired) { return true }
 
     // Only an anchor leaves anyone worse off by setting out.
     if @team.footing(friend) is not :anchor { return false }

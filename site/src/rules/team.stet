@@ -2,7 +2,7 @@
 import ./climber { Climber, Footing, fresh, is_loose }
 import ./friends { Friend, team_size }
 import ./grease { Grease, band_height, full_coat, hands_capacity }
-import ./tower { Height, Tower }
+import ./tower { Tower }
 
 pub data Team { tower: Tower, climbers: [Climber; team_size], grease: Grease }
 
@@ -149,7 +149,7 @@ spec fn is_above(tower: Tower, upper: Friend, lower: Friend) -> Bool {
 }
 
 // What one friend adds to another's load.
-spec fn pressure(team: Team, upper: Friend, lower: Friend) -> Int {
+pub spec fn pressure(team: Team, upper: Friend, lower: Friend) -> Int {
   opaque
 
   claim result >= 0
@@ -265,68 +265,6 @@ pub fn Team.sharers(self) -> List<Friend> {
   Friend.all.filter(friend => @footing(friend) is :anchor or @tower.base() == friend)
 }
 
-pub fn Team.is_a_share_too_much(self) -> Bool { @sharers().any(friend => @slip(friend) is :legs) }
-
-// How things would stand with a helper in a tired friend's place. Anyone who's on the way to anchor
-// has a head start on the helper, and so will have arrived.
-pub fn Team.after_swap(self, helper: Friend, tired: Friend) -> Team {
-  var after = copy self
-  after.tower.move(helper, :clinging(0))
-  if after.tower.place(tired) is not :stacked(_) { return self }
-
-  after.tower.swap(helper, tired)
-  after.climber(helper).begin(:brace)
-  for friend in Friend.all {
-    if after.is_told_to_anchor(friend) { after.climber(friend).has_arrived = true }
-  }
-
-  after
-}
-
-// Whether the helper's legs would give way once they were in, or those of anyone who shares a load.
-pub fn Team.is_swap_too_heavy(self, helper: Friend, tired: Friend) -> Bool {
-  after = @after_swap(helper, tired)
-  after.is_a_share_too_much()
-    or (not after.sharers().has(helper) and @load_alone(tired) > after.strength(helper))
-}
-
-// How things would stand with a friend's whole weight on the tower's back, at that height.
-fn Team.with_climber_at(self, friend: Friend, feet: Height) -> Team {
-  claim never panics
-  claim terminates
-
-  var after = copy self
-  after.tower.move(friend, :clinging(feet))
-  after.climber(friend).begin(:climb)
-  after
-}
-
-// An anchor bears whatever weighs on the base.
-fn Team.bears(self, lower: Friend, upper: Friend) -> Bool {
-  if @footing(lower) is not :anchor { return @weighs_on(upper, lower) }
-  @tower.base() is some(base) and @weighs_on(upper, base)
-}
-
-// Someone who'd be over 95% of their strength, or past their grip, under a friend who had climbed
-// that high.
-pub fn Team.overloaded_by(self, friend: Friend, feet: Height) -> Friend? {
-  after = @with_climber_at(friend, feet)
-  Friend.all.first_where(
-    other => after.bears(other, friend)
-      and (after.load(other) * 100 > after.strength(other) * 95
-        or after.grip_needed(other) > after.grip(other))
-  )
-}
-
-pub fn Team.is_too_heavy_to_stack(self, friend: Friend) -> Bool {
-  @overloaded_by(friend, @tower.top()) is not none
-}
-
-// A helper climbs over only those below the tired friend.
-pub fn Team.is_too_heavy_to_relieve(self, helper: Friend, tired: Friend) -> Bool {
-  @overloaded_by(helper, @tower.feet(tired)) is not none
-}
-
 // How near someone is to slipping, as the percentage of their strength or grip that's in use.
 pub fn Team.strain(self, friend: Friend) -> Int {
   max(percent(@load(friend), @strength(friend)), percent(@grip_needed(friend), @grip(friend)))
@@ -388,65 +326,8 @@ pub proof fn shares_go_by_legs(team: Team, base: Friend, anchor: Friend) {
     < (team.load(anchor) + 1) * legs
 }
 
-// As things stand, a friend who overloads nobody makes nobody slip, at any height on the way there.
-pub proof fn a_light_friend_fells_nobody(
-  team: Team,
-  friend: Friend,
-  goal: Height,
-  feet: Height,
-  other: Friend,
-) {
-  require team.footing(friend) is :ground, feet <= goal <= team.tower.top()
-  require team.overloaded_by(friend, goal) is none
-  require other != friend, team.slip(other) is none
-
-  claim team.with_climber_at(friend, feet).slip(other) is none
-
-  spec on_the_way = team.with_climber_at(friend, feet)
-  spec there = team.with_climber_at(friend, goal)
-  a_climber_only_adds_weight(team, friend, feet, other)
-  a_climber_only_adds_weight(team, friend, goal, other)
-  if team.tower.base() is some(base) {
-    a_climber_only_adds_weight(team, friend, feet, base)
-    a_climber_only_adds_weight(team, friend, goal, base)
-    if on_the_way.bears(other, friend) {
-      prove there.bears(other, friend)
-      same_weight_is_same_load(on_the_way, there, other)
-      prove there.load(other) <= there.strength(other)
-      prove there.grip_needed(other) <= there.grip(other)
-      prove on_the_way.grip_needed(other) == there.grip_needed(other)
-    } else {
-      same_weight_is_same_load(on_the_way, team, other)
-      prove on_the_way.grip_needed(other) == team.grip_needed(other)
-    }
-  }
-}
-
-proof fn a_climber_only_adds_weight(team: Team, friend: Friend, feet: Height, other: Friend) {
-  require team.footing(friend) is :ground, other != friend, feet <= team.tower.top()
-
-  spec after = team.with_climber_at(friend, feet)
-  claim after.tower.stack == team.tower.stack and after.footing(friend) is :back
-  claim after.tower.feet(friend) == feet and after.tower.feet(other) == team.tower.feet(other)
-  claim every anyone: Friend {
-    anyone == friend or after.footing(anyone) == team.footing(anyone)
-  }
-
-  claim after.grip(other) == team.grip(other) and after.strength(other) == team.strength(other)
-  claim after.load_alone(other)
-    == team.load_alone(other) + if after.weighs_on(friend, other) { friend.weight } else { 0 }
-
-  prove every anyone: Friend { anyone == friend or after.grip(anyone) == team.grip(anyone) }
-  prove every anyone: Friend {
-    anyone == friend or pressure(after, anyone, other) == pressure(team, anyone, other)
-  }
-
-  prove pressure(after, friend, other)
-    == if after.weighs_on(friend, other) { friend.weight } else { 0 }
-}
-
 // With the same stack and the same anchors, the same weight makes the same load.
-proof fn same_weight_is_same_load(one: Team, two: Team, friend: Friend) {
+pub proof fn same_weight_is_same_load(one: Team, two: Team, friend: Friend) {
   require one.tower.stack == two.tower.stack
   require every other: Friend {
     (one.footing(other) is :anchor) == (two.footing(other) is :anchor)
