@@ -108,7 +108,7 @@ task run_clock {
 }
 
 fn tick() {
-  if @screen is :menu and @round.ticks % 10 == 0 { coach.follow(edit @round) }
+  if @screen is :menu { coach.follow_at_menu_pace(edit @round) }
   before = copy @round
   @round.tick()
   news = events.between(before, @round)
