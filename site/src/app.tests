@@ -1,5 +1,5 @@
 import test_tabs { BrowserTab, css, wait }
-import ./helpers { is_on, load_the_base, meter, stack_up, start_round, text_of }
+import ./helpers { is_on, load_the_base, meter, stack_and_wipe, stack_up, start_round, text_of }
 
 with test_tabs
 
@@ -56,9 +56,7 @@ test "someone on the tower's back is shown to need grip, and to weigh on the fri
 test "a card says what a friend is doing, from hanging on to cleaning up" {
   set_time_limit(2m)
   tab = start_round()
-  stack_up(tab, ["Ujang"])
-  tab.click("Wipe, Ujang")
-  wait(8s)
+  stack_and_wipe(tab, "Ujang", 8s)
   tab.click("Climb, Ujang")
   wait(400ms)
   tab.click("Brace, Ujang")

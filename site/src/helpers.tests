@@ -17,6 +17,24 @@ pub fn stack_up(tab: BrowserTab, names: [Str]) {
   }
 }
 
+// They're still wiping afterward.
+pub fn stack_and_wipe(tab: BrowserTab, name: Str, time: Duration) {
+  stack_up(tab, [name])
+  tab.click("Wipe, {name}")
+  wait(time)
+}
+
+// Presses the button that's lit, if just one is, and waits a second.
+pub fn follow_tip(tab: BrowserTab) {
+  if tab.count(css(".advised")) == 1 { tab.click(css(".advised")) }
+  wait(1s)
+}
+
+pub fn call_it_a_day(tab: BrowserTab) {
+  tab.click("Call it a day")
+  tab.click("Take the photo")
+}
+
 pub fn is_on(tab: BrowserTab, button: Str) -> Bool {
   tab.attribute(button, "aria-pressed") == "true"
 }
@@ -46,9 +64,7 @@ pub fn color_in_scene(tab: BrowserTab, x: F64, y: F64) -> Int {
 pub fn load_the_base(tab: BrowserTab) {
   stack_up(tab, ["Bambang"])
   for name in ["Butet", "Agus"] {
-    stack_up(tab, [name])
-    tab.click("Wipe, {name}")
-    wait(5s)
+    stack_and_wipe(tab, name, 5s)
     tab.click("Rest, {name}")
   }
 }

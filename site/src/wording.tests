@@ -1,6 +1,5 @@
+import ./rules/helpers { run, stacked, stacked_team }
 import ./rules/grease { full_coat }
-import ./rules/round { build, run }
-import ./rules/team { stacked_team }
 
 test "a slip of the grip is explained with what was needed and what there was" {
   var team = stacked_team([], full_coat)
@@ -10,8 +9,7 @@ test "a slip of the grip is explained with what was needed and what there was" {
 }
 
 test "the story counts everyone who tumbled, and all of the grease that has left the pole" {
-  var round = Round(:final)
-  build(edit round, [:bambang, :dewi, :ujang])
+  var round = stacked([:bambang, :dewi, :ujang], pole: :final)
   round.give(:bambang, :down)
   run(edit round, 3)
   grease = round.team.grease

@@ -1,26 +1,21 @@
 import random
+import ./helpers {
+  anchored_by, build, finish_by_tips, loaded_base, press_at_random, run, stack_and_wipe, stacked,
+  tick_by_tips, wait_ticks, wander,
+}
 import ./commands { Command, call_for }
-import ./round { anchored_by, build, leave_only, loaded_base, run, set_legs }
+import ./round { leave_only, set_legs }
 import ./way_up { below, overloaded, would_overload }
 
-// Plays to the end, and looks up to follow the advice once in so many ticks.
-fn follow_advice(pole: Pole, delay: Int) -> Round {
-  var round = Round(pole)
-  while not round.is_over() {
-    if round.ticks % delay == 0 { follow(edit round) }
-    round.tick()
-  }
-
-  round
-}
-
 test "following the advice clears the first pole without a fall, however quickly it's followed" {
-  round = follow_advice(:lane, each(5, 20, 40, 60))
+  var round = Round(:lane)
+  finish_by_tips(edit round, each(5, 20, 40, 60))
   expect round.prizes.stars() == 3 and round.falls == 0
 }
 
 test "the taller poles can be cleared too, after a collapse or two" {
-  round = follow_advice(each(Pole.square, Pole.final), 5)
+  var round = Round(each(Pole.square, Pole.final))
+  finish_by_tips(edit round, 5)
   expect round.prizes.stars() == 3 and round.falls > 0
 }
 
@@ -51,9 +46,7 @@ test "however a player strays from the tips, each one lights a button that can b
   var round = Round(pole), dice = random.new(seed)
   while round.ticks < 90 * ticks_a_second and not round.is_over() {
     if dice.below(8) == 0 {
-      friend = Friend.all[dice.below(Friend.all.size)]
-      command = Command.all[dice.below(Command.all.size)]
-      if call_for(round, friend, command) is some((who, order)) { round.give(who, order) }
+      press_at_random(edit round, edit dice)
     } else if advise(round).call is some(call) {
       expect has_button(round, call)
       if round.team.footing(call.0) is :anchor {
@@ -65,7 +58,7 @@ test "however a player strays from the tips, each one lights a button that can b
       round.give(call.0, call.1)
     }
 
-    for _ in 0..10 { round.tick() }
+    wait_ticks(edit round, 10)
   }
 }
 
@@ -102,9 +95,8 @@ test "the tips leave an anchor alone on the way, and while the tower is full" {
   var round = full_tower()
   round.give(:dewi, :anchor)
   for _ in 0..10 * ticks_a_second {
-    follow(edit round)
-    expect round.team.climber(:dewi).order == :anchor or round.is_over()
-    round.tick()
+    tick_by_tips(edit round, 1)
+    expect round.team.climber(:dewi).order == :anchor
   }
 }
 
@@ -120,26 +112,11 @@ test "the tips call an anchor away to build or to recover, but only if the base 
 }
 
 test "the tips still clear the first pole for a player who began with two anchors" {
-  var round = Round(:lane)
-  build(edit round, [:bambang])
+  var round = stacked([:bambang])
   round.give(:butet, :anchor)
   round.give(:agus, :anchor)
-  while not round.is_over() {
-    if round.ticks % 10 == 0 { follow(edit round) }
-    round.tick()
-  }
-
+  finish_by_tips(edit round, 10)
   expect round.prizes.stars() == 3 and round.falls == 0
-}
-
-fn wait_ticks(edit round: Round, ticks: Int) {
-  for _ in 0..ticks { round.tick() }
-}
-
-fn stack_and_wipe(edit round: Round, friend: Friend, seconds: Int) {
-  build(edit round, [friend])
-  round.give(friend, :wipe)
-  run(edit round, seconds)
 }
 
 test "a tower of one isn't called full, and whoever hangs above it keeps those shoulders" {
@@ -171,14 +148,12 @@ test "the Village Square's tower is only called full when it is" {
   var round = Round(:square)
   while not round.is_over() {
     expect not (advise(round).words.contains("no room") and would_anyone_fit(round))
-    if round.ticks % 14 == 0 { follow(edit round) }
-    round.tick()
+    tick_by_tips(edit round, 14)
   }
 }
 
 test "the tips don't wait for arms to recover while they're tiring" {
-  var round = Round(:lane)
-  build(edit round, [:wayan])
+  var round = stacked([:wayan])
   round.give(:bambang, :anchor)
   round.give(:butet, :anchor)
   build(edit round, [:dewi, :ujang, :agus])
@@ -200,31 +175,10 @@ test "nobody is told to climb on alone when the last prize is below them" {
 
   // The kettle is at 475 cm, too high for Wayan's arm and too low for Agus's.
   expect round.team.tower.top() == 558 and Friend.all.all(friend => round.prize_for(friend) is none)
-  for _ in 0..20 {
+  phase = each(0..10)
+  for _ in 0..200 {
     expect advise(round).call is not some((:agus, :climb | :rest))
-    follow(edit round)
-    wait_ticks(edit round, 10)
-  }
-}
-
-// Plays a whole round, and calls `look` before each press. The player stacks a few friends in any
-// order, and then follows the tips at an uneven pace, with many stray presses or a few.
-pub fn wander(pole: Pole, seed: u64, look: fn(Round)) {
-  var round = Round(pole), dice = random.new(seed), friends = Friend.all.map(friend => friend)
-  dice.shuffle(edit friends)
-  build(edit round, friends[..dice.below(5)])
-  odds_of_straying = [2, 8, 40][dice.below(3)]
-  while not round.is_over() {
-    look(round)
-    if dice.below(odds_of_straying) == 0 {
-      friend = Friend.all[dice.below(Friend.all.size)]
-      command = Command.all[dice.below(Command.all.size)]
-      if call_for(round, friend, command) is some((who, order)) { round.give(who, order) }
-    } else {
-      follow(edit round)
-    }
-
-    wait_ticks(edit round, dice.below(20))
+    tick_by_tips(edit round, 10, phase: phase)
   }
 }
 
@@ -338,8 +292,7 @@ test "whatever the player has done, what a tip says is true" (pole: Pole, seed: 
 }
 
 test "the tips see a hanging friend's Grab through, and get the flag before anyone falls" {
-  var round = Round(:lane)
-  build(edit round, [:butet])
+  var round = stacked([:butet])
   for friend in [Friend.bambang, :ujang, :wayan] {
     stack_and_wipe(edit round, friend, 3)
     round.give(friend, :brace)
@@ -347,12 +300,8 @@ test "the tips see a hanging friend's Grab through, and get the flag before anyo
 
   phase = each(0..10)
   while not round.prizes.won().any(hung => hung.prize is :flag) {
-    if advise(round).call is some((friend, order)) {
-      expect round.team.climber(friend).order != :grab
-      if round.ticks % 10 == phase { round.give(friend, order) }
-    }
-
-    round.tick()
+    if advise(round).call is some((friend, _)) { expect round.team.climber(friend).order != :grab }
+    tick_by_tips(edit round, 10, phase: phase)
     expect round.falls == 0 and not round.is_over()
   }
 }
@@ -428,12 +377,6 @@ test "Grab is lit for a hanging friend up to the last tick at which it would wor
   expect advise(round).words.starts_with("Wayan can't hang on much longer.")
 }
 
-fn stacked(friends: [Friend]) -> Round {
-  var round = Round(:lane)
-  build(edit round, friends)
-  round
-}
-
 test "no tip swaps in a helper whose climb would bring the tower down" {
   var round = stacked([:butet, :agus, :wayan, :dewi])
   run(edit round, 1)
@@ -463,10 +406,10 @@ test "with an anchor to share him, Bambang isn't too heavy for Ujang" {
 test "when everyone is too heavy, the tips say so and send nobody" {
   var round = stacked([:ujang, :dewi])
   run(edit round, 1)
-  for _ in 0..11 {
+  phase = round.ticks % 10
+  for _ in 0..110 {
     expect advise(round).call is not some((_, :climb | :swap(_)))
-    follow(edit round)
-    wait_ticks(edit round, 10)
+    tick_by_tips(edit round, 10, phase: phase)
   }
 
   // Dewi has wiped enough.
@@ -537,9 +480,8 @@ test "someone who stops wiping early is only sent back to it if the pole is stil
 }
 
 test "someone who's hanging is barely holding on once they have under 3 kg of grip to spare" {
-  var round = stacked([:ujang])
-  round.give(:ujang, :wipe)
-  wait_ticks(edit round, 160)
+  var round = Round(:lane)
+  stack_and_wipe(edit round, :ujang, 8)
   round.give(:ujang, :climb)
   wait_ticks(edit round, 8)
   round.give(:ujang, :brace)
@@ -560,9 +502,8 @@ test "someone who's hanging is barely holding on once they have under 3 kg of gr
 }
 
 test "the tips suggest a swap from 80% of someone's strength" {
-  var round = stacked([:dewi, :agus])
-  round.give(:agus, :wipe)
-  wait_ticks(edit round, 160)
+  var round = stacked([:dewi])
+  stack_and_wipe(edit round, :agus, 8)
   round.give(:agus, :rest)
   wait_ticks(edit round, 704)
   expect (round.team.load(:dewi), round.team.strength(:dewi)) == (68, 86)

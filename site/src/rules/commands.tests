@@ -1,16 +1,11 @@
 import random
-import ./coach { wander }
+import ./helpers { anchored_by, loaded_base, loads, run, stacked, stacked_team, wander }
 import ./grease { full_coat }
 import ./poles { Pole }
-import ./round { anchored_by, build, loaded_base, loads, run, set_legs }
-import ./team { stacked_team }
+import ./round { set_legs }
 import ./way_up { below, would_overload }
 
-fn three_high() -> Round {
-  var round = Round(:lane)
-  build(edit round, [:bambang, :agus, :dewi])
-  round
-}
+fn three_high() -> Round { stacked([:bambang, :agus, :dewi]) }
 
 test "a swap that's asked of someone in the tower calls up the friend who is most like them" {
   round = three_high()
@@ -49,8 +44,7 @@ test "a swap passes over the friend who is most like them, if the load would be 
 }
 
 test "a swap passes over a helper who's too heavy for those on the way up" {
-  var round = Round(:lane)
-  build(edit round, [:wayan, :butet])
+  var round = stacked([:wayan, :butet])
   round.give(:butet, :rest)
   run(edit round, 2)
   expect (round.team.load(:wayan), round.team.strength(:wayan)) == (76, 142)
@@ -68,8 +62,7 @@ test "a swap passes over a helper who's too heavy for those on the way up" {
 
 test "a swap sends the nearest in weight if nobody is too heavy, and also if everybody is" {
   (base, tired, helper) = each((Friend.bambang, Friend.butet, Friend.agus), (:ujang, :dewi, :wayan))
-  var round = Round(:lane)
-  build(edit round, [base, tired])
+  var round = stacked([base, tired])
   run(edit round, 1)
   expect call_for(round, tired, :swap) == (helper, Order.swap(tired))
 }
@@ -114,8 +107,7 @@ test "a swap is reckless if the newcomer couldn't bear the load" {
 
 test "a swap is judged by what the newcomer can bear once they're bracing" {
   // Dewi bears 110 kg when she braces, and 96 kg as she stands resting.
-  var round = Round(:lane)
-  build(edit round, [:bambang, :wayan, :ujang])
+  var round = stacked([:bambang, :wayan, :ujang])
   round.give(:wayan, :rest)
   round.give(:ujang, :rest)
   expect round.team.load(:bambang) == 104 and not round.is_reckless(:dewi, :swap(:bambang))
@@ -221,8 +213,7 @@ test "a swap passes over a helper who would leave an anchor with too much" {
 }
 
 test "a swap higher up is reckless if the heavier friend would be too much for an anchor" {
-  var round = Round(:lane)
-  build(edit round, [:agus, :butet, :ujang])
+  var round = stacked([:agus, :butet, :ujang])
   round.give(:dewi, :anchor)
   run(edit round, 1)
   expect not round.is_reckless(:bambang, :swap(:ujang))

@@ -1,4 +1,5 @@
-import ./round { anchored_by, build, set_legs }
+import ./helpers { anchored_by, stacked }
+import ./round { set_legs }
 
 test "a collapse is told from the first slip to the last landing" {
   var round = Round(:lane), events = List<Event>()
@@ -15,8 +16,7 @@ test "a collapse is told from the first slip to the last landing" {
 }
 
 test "each prize is announced once, with its taker" {
-  var round = Round(:lane), events = List<Event>()
-  build(edit round, [:bambang, :butet, :dewi])
+  var round = stacked([:bambang, :butet, :dewi]), events = List<Event>()
   round.give(:dewi, :grab)
   for _ in 0..100 {
     before = copy round

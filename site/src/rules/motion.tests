@@ -1,5 +1,5 @@
+import ./helpers { stacked_team }
 import ./climber { Climber, Order }
-import ./team { stacked_team }
 import ./tower { Place }
 
 // Where Dewi is after one move on a 6 m pole, and what she's then doing. The tower's top is at

@@ -1,22 +1,22 @@
+import ./helpers {
+  anchored_by, build, loaded_base, loads, run, stack_and_wipe, stacked, wait_ticks,
+}
 import ./climber { Footing }
 import ./grease { shirt_capacity, smeared }
 import ./tower { Place }
 
-pub fn run(edit round: Round, seconds: Int) {
-  for _ in 0..seconds * ticks_a_second { round.tick() }
+// These two are shared, but can't be in helpers.tests, since only this module can change a round's
+// fields.
+pub fn set_legs(edit round: Round, friend: Friend, legs: Int) {
+  round.team.climber(friend).legs = legs
 }
 
-// Sends each friend up in turn, and waits until they're in place.
-pub fn build(edit round: Round, stack: [Friend]) {
-  for friend in stack {
-    round.give(friend, :climb)
-    while round.team.climber(friend).order is :climb and not round.is_over() { round.tick() }
-  }
+pub fn leave_only(edit round: Round, prize: prizes.Prize) {
+  round.prizes = Prizes(round.prizes.all.filter(hung => hung.prize == prize))
 }
 
 test "friends who climb stack up, and brace when they arrive" {
-  var round = Round(:lane)
-  build(edit round, [:bambang, :agus, :dewi])
+  var round = stacked([:bambang, :agus, :dewi])
   expect round.team.tower.stack == [:bambang, :agus, :dewi] and round.falls == 0
   expect round.team.climber(:dewi).order == :brace
 }
@@ -30,8 +30,7 @@ test "two who set off together both find a place" {
 }
 
 test "when weak legs buckle, those above lose their grip too, and the fall wipes the pole" {
-  var round = Round(:lane)
-  build(edit round, [:dewi, :agus])
+  var round = stacked([:dewi, :agus])
   expect round.falls == 0
   round.give(:bambang, :climb)
   run(edit round, 2)
@@ -47,14 +46,11 @@ test "when weak legs buckle, those above lose their grip too, and the fall wipes
 test "a fall wipes the pole even in a soaked shirt, and that grease ends up on the ground" {
   // Wiping at two heights is more than one shirt can hold.
   var round = Round(:final)
-  build(edit round, [:agus])
-  round.give(:agus, :wipe)
-  run(edit round, 15)
+  stack_and_wipe(edit round, :agus, 15)
   round.give(:agus, :down)
   run(edit round, 1)
-  build(edit round, [:bambang, :agus])
-  round.give(:agus, :wipe)
-  run(edit round, 20)
+  build(edit round, [:bambang])
+  stack_and_wipe(edit round, :agus, 20)
 
   round.give(:agus, :climb)
   while not round.team.is_falling(:agus) { round.tick() }
@@ -66,15 +62,13 @@ test "a fall wipes the pole even in a soaked shirt, and that grease ends up on t
 }
 
 test "legs that are left under a load give way in the end" {
-  var round = Round(:lane)
-  build(edit round, [:dewi, :bambang])
+  var round = stacked([:dewi, :bambang])
   while round.falls == 0 and not round.is_over() { round.tick() }
   expect round.team.is_falling(:dewi) and round.ticks > 30 * ticks_a_second
 }
 
 test "a fall costs stamina once, on landing, and none of it comes back until they're up" {
-  var round = Round(:final)
-  build(edit round, [:bambang, :ujang])
+  var round = stacked([:bambang, :ujang], pole: :final)
   round.give(:ujang, :climb)
   while not round.team.is_falling(:ujang) { round.tick() }
   before = copy round.team.climber(:ujang)
@@ -90,8 +84,7 @@ test "a fall costs stamina once, on landing, and none of it comes back until the
 }
 
 test "someone who hangs about on the tower's back tires until they slip" {
-  var round = Round(:final)
-  build(edit round, [:bambang])
+  var round = stacked([:bambang], pole: :final)
   round.give(:butet, :climb)
   run(edit round, 2)
   round.give(:butet, :brace)
@@ -100,8 +93,7 @@ test "someone who hangs about on the tower's back tires until they slip" {
 }
 
 test "a second tires each friend by their own footing, order and load" {
-  var round = Round(:lane)
-  build(edit round, [:wayan, :dewi, :ujang])
+  var round = stacked([:wayan, :dewi, :ujang])
   round.give(:ujang, :rest)
 
   // Dewi has to be tired before a rest can show.
@@ -118,8 +110,7 @@ test "a second tires each friend by their own footing, order and load" {
 }
 
 test "a swap changes the base without bringing the tower down" {
-  var round = Round(:lane)
-  build(edit round, [:bambang, :agus, :dewi])
+  var round = stacked([:bambang, :agus, :dewi])
   round.give(:butet, :swap(:bambang))
   run(edit round, 1)
   expect round.team.tower.stack == [:butet, :agus, :dewi] and round.falls == 0
@@ -127,8 +118,7 @@ test "a swap changes the base without bringing the tower down" {
 }
 
 test "the second of two who come to relieve the same friend turns back" {
-  var round = Round(:lane)
-  build(edit round, [:bambang, :dewi])
+  var round = stacked([:bambang, :dewi])
   round.give(:wayan, :swap(:dewi))
   round.give(:ujang, :swap(:dewi))
   run(edit round, 5)
@@ -137,8 +127,7 @@ test "the second of two who come to relieve the same friend turns back" {
 }
 
 test "the top friend can only go on alone where the pole has been wiped" {
-  var round = Round(:final)
-  build(edit round, [:bambang, :ujang])
+  var round = stacked([:bambang, :ujang], pole: :final)
   var hasty = copy round
   hasty.give(:ujang, :climb)
   run(edit hasty, 1)
@@ -156,8 +145,7 @@ test "the top friend can only go on alone where the pole has been wiped" {
 }
 
 test "someone with a friend on their shoulders can't climb, and coming down isn't a fall" {
-  var round = Round(:lane)
-  build(edit round, [:bambang, :agus])
+  var round = stacked([:bambang, :agus])
   expect not round.can_order(:bambang, :climb)
   round.give(:agus, :down)
   run(edit round, 1)
@@ -166,9 +154,7 @@ test "someone with a friend on their shoulders can't climb, and coming down isn'
 
 test "wiping on the ground gets a shirt and hands clean" {
   var round = Round(:lane)
-  build(edit round, [:wayan])
-  round.give(:wayan, :wipe)
-  run(edit round, 5)
+  stack_and_wipe(edit round, :wayan, 5)
   round.give(:wayan, :down)
   run(edit round, 1)
   round.give(:wayan, :wipe)
@@ -189,8 +175,7 @@ test "the round ends when time is up, and takes no more orders" {
 fn takers(round: Round) -> List<Friend?> { round.prizes.all.map(hung => hung.taker) }
 
 test "a prize can only be grabbed from within reach, and takes a moment to untie" {
-  var round = Round(:lane)
-  build(edit round, [:bambang, :butet])
+  var round = stacked([:bambang, :butet])
   expect not round.can_order(:butet, :grab) and not round.can_order(:dewi, :grab)
   build(edit round, [:dewi])
   round.give(:dewi, :grab)
@@ -201,8 +186,7 @@ test "a prize can only be grabbed from within reach, and takes a moment to untie
 }
 
 test "a grabber takes each prize in reach in turn, and then braces" {
-  var round = Round(:lane)
-  build(edit round, [:bambang, :butet, :dewi])
+  var round = stacked([:bambang, :butet, :dewi])
   round.give(:dewi, :grab)
   run(edit round, 5)
   expect takers(round) == [:dewi, :dewi, none, none, none, none]
@@ -210,8 +194,7 @@ test "a grabber takes each prize in reach in turn, and then braces" {
 }
 
 test "a grab that's interrupted has to start again, but one that's repeated doesn't" {
-  var round = Round(:lane)
-  build(edit round, [:bambang, :butet, :dewi])
+  var round = stacked([:bambang, :butet, :dewi])
   round.give(:dewi, :grab)
   run(edit round, 1)
   var interrupted = copy round
@@ -224,12 +207,10 @@ test "a grab that's interrupted has to start again, but one that's repeated does
 }
 
 test "when two untie the same prize in the same tick, one gets it and both start on the next" {
-  var round = Round(:lane)
-  build(edit round, [:bambang, :butet])
+  var round = stacked([:bambang])
 
   // Butet needs a cleaner pole to bear the two of them.
-  round.give(:butet, :wipe)
-  run(edit round, 5)
+  stack_and_wipe(edit round, :butet, 5)
   build(edit round, [:dewi])
   round.team.tower.move(:wayan, :clinging(270))
   round.give(:dewi, :grab)
@@ -252,9 +233,7 @@ fn ticks_to_next_prize(edit round: Round) -> Int {
 test "someone who's beaten to a prize has to untie the next one from the start" {
   var round = Round(:lane)
   for friend in [Friend.bambang, :butet, :agus] {
-    build(edit round, [friend])
-    round.give(friend, :wipe)
-    run(edit round, 5)
+    stack_and_wipe(edit round, friend, 5)
     round.give(friend, :brace)
   }
 
@@ -271,10 +250,8 @@ test "someone who's beaten to a prize has to untie the next one from the start" 
 }
 
 test "a grabber who's lifted within reach of a better prize starts on its knot afresh" {
-  var round = Round(:lane)
-  build(edit round, [:bambang, :butet])
-  round.give(:butet, :wipe)
-  run(edit round, 5)
+  var round = stacked([:bambang])
+  stack_and_wipe(edit round, :butet, 5)
   build(edit round, [:dewi])
   round.give(:agus, :swap(:butet))
   run(edit round, 2)
@@ -285,8 +262,7 @@ test "a grabber who's lifted within reach of a better prize starts on its knot a
 }
 
 test "someone who slips as the knot comes undone doesn't get the prize" {
-  var round = Round(:lane)
-  build(edit round, [:bambang, :butet, :dewi])
+  var round = stacked([:bambang, :butet, :dewi])
   round.give(:dewi, :grab)
   run(edit round, 1)
   round.team.tower.move(:butet, :descending(142))
@@ -295,8 +271,7 @@ test "someone who slips as the knot comes undone doesn't get the prize" {
 }
 
 test "calling it a day keeps the winnings, and stops a grab that was nearly done" {
-  var round = Round(:lane)
-  build(edit round, [:bambang, :butet, :dewi])
+  var round = stacked([:bambang, :butet, :dewi])
   round.give(:dewi, :grab)
   run(edit round, 2)
   round.call_it_a_day()
@@ -310,8 +285,7 @@ fn allowed(round: Round, friend: Friend) -> List<Order> {
 }
 
 test "each place allows just the orders that make sense there" {
-  var round = Round(:lane)
-  build(edit round, [:bambang, :butet, :dewi])
+  var round = stacked([:bambang, :butet, :dewi])
   expect allowed(round, :ujang) == [:climb, :wipe, :rest, :swap(:butet)]
   expect allowed(round, :bambang) == [:brace, :wipe, :rest, :down]
   expect allowed(round, :dewi) == [:climb, :brace, :wipe, :rest, :grab, :down]
@@ -332,10 +306,9 @@ fn count_swaps(before: Team, after: Team) -> Int {
 }
 
 test "two swaps in one tick lower the friend above them by both differences in height" {
-  var round = Round(:lane)
-  build(edit round, [:bambang, :agus, :butet])
+  var round = stacked([:bambang, :agus, :butet])
   round.give(:ujang, :swap(:agus))
-  for _ in 0..35 { round.tick() }
+  wait_ticks(edit round, 35)
   round.give(:dewi, :swap(:bambang))
   while round.team.tower.stack == [:bambang, :agus, :butet] { round.tick() }
   expect round.team.tower.stack == [:dewi, :ujang, :butet]
@@ -350,8 +323,7 @@ test "whatever is shouted, nobody leaps, sinks or climbs off the pole" (
   pole: Pole,
   shouts: List<Shout>,
 ) {
-  var round = Round(pole)
-  build(edit round, [:bambang, :butet, :wayan])
+  var round = stacked([:bambang, :butet, :wayan], pole: pole)
   var earlier_swaps = 0, swaps = 0
   for shout in shouts {
     round.give(shout.friend, shout.order)
@@ -377,15 +349,13 @@ test "whatever is shouted, nobody leaps, sinks or climbs off the pole" (
 }
 
 test "an order is reckless if it would bring anyone down at once" {
-  var round = Round(:final)
-  build(edit round, [:bambang, :ujang])
+  var round = stacked([:bambang, :ujang], pole: :final)
   expect round.is_reckless(:ujang, :climb) and round.is_reckless(:bambang, :down)
   expect not round.is_reckless(:ujang, :wipe) and not round.is_reckless(:ujang, :down)
 }
 
 test "a swap is reckless one kilogram past what the newcomer can bear, and not at it" {
-  var round = Round(:lane)
-  build(edit round, [:bambang, :wayan, :ujang])
+  var round = stacked([:bambang, :wayan, :ujang])
   round.give(:wayan, :rest)
   round.give(:ujang, :rest)
 
@@ -395,39 +365,6 @@ test "a swap is reckless one kilogram past what the newcomer can bear, and not a
   round.team.climber(:dewi).legs = 92_000
   expect round.is_reckless(:dewi, :swap(:bambang))
 }
-
-// Bambang braces under Butet and Agus, who have wiped and are resting, so he bears 144 kg.
-pub fn loaded_base() -> Round {
-  var round = Round(:lane)
-  build(edit round, [:bambang])
-  for friend in [Friend.butet, :agus] {
-    build(edit round, [friend])
-    round.give(friend, :wipe)
-    run(edit round, 5)
-    round.give(friend, :rest)
-  }
-
-  round
-}
-
-// The same, a second after these friends were told to anchor.
-pub fn anchored_by(anchors: [Friend]) -> Round {
-  var round = loaded_base()
-  for friend in anchors { round.give(friend, :anchor) }
-  run(edit round, 1)
-  round
-}
-
-pub fn set_legs(edit round: Round, friend: Friend, legs: Int) {
-  round.team.climber(friend).legs = legs
-}
-
-pub fn leave_only(edit round: Round, prize: prizes.Prize) {
-  round.prizes = Prizes(round.prizes.all.filter(hung => hung.prize == prize))
-}
-
-// From Bambang to Ujang.
-pub fn loads(round: Round) -> List<Int> { Friend.all.map(friend => round.team.load(friend)) }
 
 test "an anchor bears nothing for as long as a climber's run-up, and then a share by their legs" {
   var round = loaded_base()
@@ -445,8 +382,7 @@ test "an anchor bears nothing for as long as a climber's run-up, and then a shar
 }
 
 test "a base gets no relief from an anchor until the tick after they arrive" {
-  var alone = Round(:lane)
-  build(edit alone, [:butet, :agus])
+  var alone = stacked([:butet, :agus])
   var helped = copy alone
   helped.give(:bambang, :anchor)
   while helped.team.footing(:bambang) is :ground {
@@ -565,8 +501,7 @@ test "when the base's legs give way, an anchor who could bear their share doesn'
 
 // Butet braces on Bambang, and one friend has this much grease on them.
 fn two_high(greasy: Friend, shirt: Int, hands: Int) -> Round {
-  var round = Round(:lane)
-  build(edit round, [:bambang, :butet])
+  var round = stacked([:bambang, :butet])
   round.team.grease = smeared(round.team.grease, greasy, shirt, hands)
   round
 }
@@ -581,9 +516,9 @@ test "a rest in the stack wipes the hands on the shirt, and they stay clean unti
   expect round.team.grip(:butet) == 15
   round.tick()
   expect hands_and_shirt(round, :butet) == (9880, 160_120)
-  for _ in 1..20 { round.tick() }
+  wait_ticks(edit round, 19)
   expect hands_and_shirt(round, :butet) == (7600, 162_400) and round.team.grip(:butet) == 17
-  for _ in 20..83 { round.tick() }
+  wait_ticks(edit round, 63)
   expect hands_and_shirt(round, :butet) == (40, 169_960)
   round.tick()
   expect hands_and_shirt(round, :butet) == (0, 170_000) and round.team.grip(:butet) == 21
@@ -639,14 +574,11 @@ test "hands fill a nearly soaked shirt first, and only the rest drops to the gro
 
 test "five seconds' rest cleans the hands of someone who has wiped until their shirt is soaked" {
   var round = Round(:square)
-  build(edit round, [:butet])
-  round.give(:butet, :wipe)
-  run(edit round, 15)
+  stack_and_wipe(edit round, :butet, 15)
   round.give(:butet, :down)
   run(edit round, 1)
-  build(edit round, [:bambang, :butet])
-  round.give(:butet, :wipe)
-  run(edit round, 20)
+  build(edit round, [:bambang])
+  stack_and_wipe(edit round, :butet, 20)
   expect hands_and_shirt(round, :butet) == (10_000, 320_000)
 
   before = copy round.team.grease

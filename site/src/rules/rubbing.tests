@@ -1,6 +1,6 @@
+import ./helpers { stacked_team }
 import ./climber { Order }
 import ./grease { full_coat }
-import ./team { stacked_team }
 import ./tower { Place }
 
 // Each band that Agus rubs in a tick beside a tower of two, and how much he takes off it.

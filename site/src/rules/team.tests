@@ -1,17 +1,6 @@
+import ./helpers { stacked_team }
 import ./grease { Milligrams }
 import ./poles { Pole }
-
-// A team that's stacked and bracing, on a pole that has the same coat all the way up.
-pub fn stacked_team(stack: [Friend], coat: Milligrams) -> Team {
-  var team = Team(Grease(List.filled(40, coat)))
-  for friend in stack {
-    team.tower.move(friend, :clinging(team.tower.top()))
-    team.tower.join(friend)
-    team.climber(friend).begin(:brace)
-  }
-
-  team
-}
 
 test "on a greasy pole, nearly all of the weight goes down through the stack" {
   team = stacked_team([:bambang, :agus, :dewi], full_coat)

@@ -1,12 +1,4 @@
-pub fn tower_of(stack: [Friend]) -> Tower {
-  var tower = Tower()
-  for friend in stack {
-    tower.move(friend, :clinging(tower.top()))
-    tower.join(friend)
-  }
-
-  tower
-}
+import ./helpers { tower_of }
 
 test "each friend stands on the shoulders underneath" {
   tower = tower_of([:bambang, :agus, :dewi])

@@ -1,5 +1,5 @@
+import ./helpers { stacked_team }
 import ./grease { full_coat }
-import ./team { stacked_team }
 
 // Who a friend is too heavy for, in plain sums. The friend weighs on nobody yet, and would climb
 // over `bearers`.

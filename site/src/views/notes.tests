@@ -1,5 +1,5 @@
 import test_tabs { BrowserTab, css, wait }
-import /site/src/helpers { meter, stack_up, start_round, text_of }
+import /site/src/helpers { call_it_a_day, meter, stack_and_wipe, stack_up, start_round, text_of }
 
 with test_tabs
 
@@ -14,9 +14,7 @@ test "the ledger follows the grease from the pole to the ground, and always adds
 
   // Thirty bands, from 60% to 100% of 40 g, with each percentage rounded down.
   expect grams(tab) == [954, 0, 0, 0]
-  stack_up(tab, ["Agus"])
-  tab.click("Wipe, Agus")
-  wait(6s)
+  stack_and_wipe(tab, "Agus", 6s)
   wiped = grams(tab)
   expect wiped.sum() == 954 and wiped[1] > 80 and wiped[2] < 5 and wiped[3] == 0
   tab.click("Down, Agus")
@@ -30,9 +28,8 @@ test "the ledger follows the grease from the pole to the ground, and always adds
 test "the ledger and the meters follow the grease from a resting friend's hands to their shirt" {
   set_time_limit(2m)
   tab = start_round()
-  stack_up(tab, ["Bambang", "Butet"])
-  tab.click("Wipe, Butet")
-  wait(5s)
+  stack_up(tab, ["Bambang"])
+  stack_and_wipe(tab, "Butet", 5s)
   tab.click("Brace, Butet")
   wait(20s)
   [pole, shirts, hands, ground] = grams(tab) else panic("no ledger")
@@ -74,8 +71,7 @@ test "a collapse is explained once, by whoever started it" {
   expect tab.has_text(css(".toast"), "Dewi's legs gave way under 154 kg. They could bear 107.")
 
   // It doesn't stay to spoil the photo.
-  tab.click("Call it a day")
-  tab.click("Take the photo")
+  call_it_a_day(tab)
   expect not tab.is_visible(css(".toast"))
 }
 
@@ -91,8 +87,7 @@ test "the last round's collapse isn't explained in the next" {
   tab = start_round()
   overload_dewi(tab)
   expect tab.count(css(".toast")) == 1
-  tab.click("Call it a day")
-  tab.click("Take the photo")
+  call_it_a_day(tab)
   wait(1s)
   tab.click("Try again")
   expect tab.count(css(".toast")) == 0
@@ -102,9 +97,8 @@ test "a new round shows just what the first did, however the last was left" {
   tab = start_round()
   first = tab.screen()
   overload_dewi(tab)
-  for button in ["Select Ujang", "Tips", "Pause", "Call it a day", "Take the photo"] {
-    tab.click(button)
-  }
+  for button in ["Select Ujang", "Tips", "Pause"] { tab.click(button) }
+  call_it_a_day(tab)
 
   way_back = each("Try again", "Choose a pole")
   tab.click(way_back)
@@ -130,13 +124,9 @@ test "the lit Climb is for a friend whom the tower can bear" {
 test "a friend who's left hanging is called back to the shoulders" {
   set_time_limit(2m)
   tab = start_round()
-  stack_up(tab, ["Wayan"])
-  tab.click("Wipe, Wayan")
-  wait(8s)
+  stack_and_wipe(tab, "Wayan", 8s)
   tab.click("Rest, Wayan")
-  stack_up(tab, ["Ujang"])
-  tab.click("Wipe, Ujang")
-  wait(6s)
+  stack_and_wipe(tab, "Ujang", 6s)
   tab.click("Climb, Ujang")
   wait(400ms)
   tab.click("Brace, Ujang")
@@ -150,9 +140,8 @@ test "a tip to swap lights the Swap of both friends, and nothing else" {
   set_time_limit(2m)
   tab = start_round()
   tab.resize(860, 560)
-  stack_up(tab, ["Dewi", "Agus"])
-  tab.click("Wipe, Agus")
-  wait(8s)
+  stack_up(tab, ["Dewi"])
+  stack_and_wipe(tab, "Agus", 8s)
   tab.click("Rest, Agus")
   wait(34s)
   expect text_of(tab, "#dewi .force") == "Load 68/86" and tab.count(css(".advised")) == 0

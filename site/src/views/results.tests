@@ -1,12 +1,7 @@
 import test_tabs { BrowserTab, becomes_true, css, open_tab, wait }
-import /site/src/helpers { is_on, stack_up, start_round, text_of }
+import /site/src/helpers { call_it_a_day, follow_tip, is_on, stack_up, start_round, text_of }
 
 with test_tabs
-
-fn call_it_a_day(tab: BrowserTab) {
-  tab.click("Call it a day")
-  tab.click("Take the photo")
-}
 
 test "following the tips wins everything, and the record outlasts a reload" {
   set_time_limit(2m)
@@ -15,8 +10,7 @@ test "following the tips wins everything, and the record outlasts a reload" {
   while tab.count(css(".results")) == 0 {
     // The coach has something to say at every stage, for as long as tips are on.
     expect tab.is_checked("Tips") and not text_of(tab, ".coach p").contains("on your own")
-    if tab.count(css(".advised")) == 1 { tab.click(css(".advised")) }
-    wait(1s)
+    follow_tip(tab)
   }
 
   expect text_of(tab, "h1") == "Merdeka! The lot!" and tab.count(css(".results li")) == 6
@@ -35,10 +29,7 @@ test "half of the prizes by value is a fine haul, and opens the way to the next 
   tab.resize(860, 560)
 
   // The flag is worth more than all of the rest.
-  while not text_of(tab, ".winnings").starts_with("Rp 1,") {
-    if tab.count(css(".advised")) == 1 { tab.click(css(".advised")) }
-    wait(1s)
-  }
+  while not text_of(tab, ".winnings").starts_with("Rp 1,") { follow_tip(tab) }
 
   call_it_a_day(tab)
   expect tab.texts(css("li b")).has("Flag") and text_of(tab, ".total b") == "Rp 1,215,000"
