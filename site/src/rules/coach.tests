@@ -7,6 +7,8 @@ import ./commands { Command, call_for }
 import ./round { leave_only, set_legs }
 import ./way_up { below, overloaded, would_overload }
 
+// ## Whole rounds
+
 test "following the advice clears the first pole without a fall, however quickly it's followed" {
   var round = Round(:lane)
   finish_by_tips(edit round, each(5, 20, 40, 60))
@@ -61,6 +63,8 @@ test "however a player strays from the tips, each one lights a button that can b
     wait_ticks(edit round, 10)
   }
 }
+
+// ## Anchors
 
 // The first pole has no room for Dewi or Ujang above these four. Bambang bears 204 kg.
 fn full_tower() -> Round {
@@ -119,6 +123,280 @@ test "the tips still clear the first pole for a player who began with two anchor
   expect round.prizes.stars() == 3 and round.falls == 0
 }
 
+test "an anchor stays if they're too heavy to join the tower without their own help" {
+  var round = stacked([:ujang])
+  round.give(:bambang, :anchor)
+  run(edit round, 1)
+  expect advise(round).call == (Friend.butet, Order.climb)
+}
+
+// ## Wiping and recovering
+
+fn butet_wiping_for(ticks: Int) -> Round {
+  var round = stacked([:bambang, :butet])
+  round.give(:butet, :wipe)
+  wait_ticks(edit round, ticks)
+  round
+}
+
+test "a wiper is kept at it until the tick at which the pole is clean enough" {
+  expect advise(butet_wiping_for(157)).words == "That's it, Butet. Keep wiping."
+  expect advise(butet_wiping_for(158)).words == "That will do. Brace, Butet, and let the pole help."
+}
+
+test "someone who stops wiping early is only sent back to it if the pole is still slick" {
+  (ticks, words) = each(
+    (103, "The pole is slick where Butet is holding it. Wipe it!"),
+    (104, "Add another pair of shoulders. Tell Agus to climb."),
+  )
+  var round = butet_wiping_for(ticks)
+  round.give(:butet, :brace)
+  expect advise(round).words == words
+}
+
+test "the next to climb is given a moment until their arms are back at 90%" {
+  var round = stacked([:bambang])
+  run(edit round, 60)
+  round.give(:bambang, :down)
+  run(edit round, 1)
+  round.give(:bambang, :wipe)
+  run(edit round, 1)
+  round.give(:bambang, :rest)
+  wait_ticks(edit round, 120)
+  expect round.team.climber(:bambang).arms * 100 / fresh == 89
+  expect advise(round).words == "Give Bambang a moment."
+  round.tick()
+  expect advise(round).words == "The heaviest go at the bottom. Tell Bambang to climb."
+}
+
+// ## Who is sent up
+
+test "the tips suggest a swap from 80% of someone's strength" {
+  var round = stacked([:dewi])
+  stack_and_wipe(edit round, :agus, 8)
+  round.give(:agus, :rest)
+  wait_ticks(edit round, 704)
+  expect (round.team.load(:dewi), round.team.strength(:dewi)) == (68, 86)
+  expect advise(round)
+    == Advice { words: "Those who are waiting are too heavy for Dewi. The tower needs shoring up." }
+
+  round.tick()
+  expect (round.team.load(:dewi), round.team.strength(:dewi)) == (68, 85)
+  expect advise(round)
+    == Advice { words: "Dewi is close to slipping. Swap Wayan in!", call: (:wayan, :swap(:dewi)) }
+}
+
+test "no tip swaps in a helper whose climb would bring the tower down" {
+  var round = stacked([:butet, :agus, :wayan, :dewi])
+  run(edit round, 1)
+  expect round.team.strain(:agus) >= 80 and advise(round).call is not some((:bambang, :swap(_)))
+  follow(edit round)
+  run(edit round, 3)
+  expect round.falls == 0
+}
+
+test "the tips send up the heaviest friend whom the tower can bear" {
+  var round = stacked([:ujang])
+  expect advise(round).call == (Friend.wayan, Order.climb)
+  follow(edit round)
+  run(edit round, 5)
+  expect round.team.tower.stack == [:ujang, :wayan] and round.falls == 0
+}
+
+test "with an anchor to share him, Bambang isn't too heavy for Ujang" {
+  var round = stacked([:ujang])
+  round.give(:butet, :anchor)
+  run(edit round, 1)
+  expect advise(round).call == (Friend.bambang, Order.climb)
+  build(edit round, [:bambang])
+  expect round.team.tower.stack == [:ujang, :bambang] and round.falls == 0
+}
+
+test "when everyone is too heavy, the tips say so and send nobody" {
+  var round = stacked([:ujang, :dewi])
+  run(edit round, 1)
+  phase = round.ticks % 10
+  for _ in 0..110 {
+    expect advise(round).call is not some((_, :climb | :swap(_)))
+    tick_by_tips(edit round, 10, phase: phase)
+  }
+
+  // Dewi has wiped enough.
+  round.give(:dewi, :brace)
+  expect advise(round) == Advice {
+    words: "Those who are waiting are too heavy for Ujang. The tower needs shoring up.",
+  }
+}
+
+test "whatever the player has done, no tip sends up a friend who's too heavy" (
+  pole: Pole,
+  seed: u64,
+) {
+  set_time_limit(2m)
+  wander(pole, seed, round => {
+    team = round.team
+    match advise(round).call {
+      some((friend, :climb)) if team.footing(friend) is not :stack =>
+        expect not would_overload(team, friend, team.tower.stack)
+      some((helper, :swap(tired))) => expect not would_overload(team, helper, below(team, tired))
+      else => {}
+    }
+
+    // Nor is anyone held back who isn't.
+    for friend in Friend.all.filter(
+      friend => team.footing(friend) is :ground | :anchor | :hanging
+    ) {
+      expect way_up.is_too_heavy_to_stack(team, friend)
+        == would_overload(team, friend, team.tower.stack)
+    }
+  })
+}
+
+// ## Someone who's hanging
+
+// Whether the prize that they'd grab comes down before they do, if nobody gets another order.
+fn outlasts_knot(round: Round, friend: Friend) -> Bool {
+  at = round.prize_for(friend) else return false
+  var after = copy round
+  after.give(friend, :grab)
+  for _ in 0..=round.prizes.all[at].prize.seconds * ticks_a_second {
+    if not after.team.is_falling(friend) { after.tick() }
+  }
+
+  after.prizes.all[at].taker is not none
+}
+
+// Wayan has wiped for a while, and hangs just above three friends with the flag in reach.
+fn hanging_by_flag() -> Round {
+  var round = Round(:lane)
+  leave_only(edit round, :flag)
+  build(edit round, [:bambang])
+  for friend in [Friend.butet, :agus] {
+    stack_and_wipe(edit round, friend, 6)
+    round.give(friend, :brace)
+  }
+
+  stack_and_wipe(edit round, :wayan, 16)
+  round.give(:wayan, :rest)
+  run(edit round, 5)
+  round.give(:wayan, :climb)
+  round.tick()
+  round.give(:wayan, :brace)
+  round
+}
+
+test "the tips see a hanging friend's Grab through, and get the flag before anyone falls" {
+  var round = stacked([:butet])
+  for friend in [Friend.bambang, :ujang, :wayan] {
+    stack_and_wipe(edit round, friend, 3)
+    round.give(friend, :brace)
+  }
+
+  phase = each(0..10)
+  while not round.prizes.won().any(hung => hung.prize is :flag) {
+    if advise(round).call is some((friend, _)) { expect round.team.climber(friend).order != :grab }
+    tick_by_tips(edit round, 10, phase: phase)
+    expect round.falls == 0 and not round.is_over()
+  }
+}
+
+test "a hanging friend's Grab is only lit if it would work, and then isn't called off" (
+  pole: Pole,
+  seed: u64,
+) {
+  set_time_limit(2m)
+  wander(pole, seed, round => {
+    call = advise(round).call
+    for friend in Friend.all {
+      if round.team.footing(friend) is not :hanging { continue }
+      if call == (friend, Order.grab) { expect outlasts_knot(round, friend) }
+      if round.team.climber(friend).order is :grab and outlasts_knot(round, friend) {
+        expect call?.0 != friend
+      }
+    }
+  })
+}
+
+test "Grab is lit for a hanging friend up to the last tick at which it would work" {
+  var round = hanging_by_flag()
+  expect round.team.footing(:wayan) == :hanging and outlasts_knot(round, :wayan)
+  var last_chance = copy round
+  while outlasts_knot(round, :wayan) {
+    expect advise(round).call == (Friend.wayan, Order.grab)
+    last_chance = copy round
+    round.tick()
+  }
+
+  follow(edit last_chance)
+  while last_chance.prizes.won().is_empty() {
+    expect advise(last_chance).words == "Hold still while Wayan undoes the knot."
+    last_chance.tick()
+  }
+
+  expect not round.is_reckless(:wayan, :grab) and advise(round).call == (Friend.wayan, Order.rest)
+
+  // A player who grabs anyway is told at once that it won't work.
+  round.give(:wayan, :grab)
+  expect advise(round).words.starts_with("Wayan can't hang on much longer.")
+}
+
+test "someone who hangs above legs that can't bear them is called down to the ground" {
+  var round = hanging_by_flag()
+  while outlasts_knot(round, :wayan) { round.tick() }
+  set_legs(edit round, :agus, 0)
+  expect round.team.strength(:agus) == 63 and advise(round).call == (Friend.wayan, Order.down)
+}
+
+test "someone who's hanging is barely holding on once they have under 3 kg of grip to spare" {
+  var round = Round(:lane)
+  stack_and_wipe(edit round, :ujang, 8)
+  round.give(:ujang, :climb)
+  wait_ticks(edit round, 8)
+  round.give(:ujang, :brace)
+  tiring = Advice {
+    words: "Ujang is hanging, and tiring. Slide down to the ground.",
+    call: (:ujang, :down),
+  }
+
+  expect advise(round) == tiring
+  wait_ticks(edit round, 443)
+  expect round.team.grip(:ujang) == 47 and advise(round) == tiring
+  round.tick()
+  expect round.team.grip(:ujang) == 46
+    and advise(round) == Advice {
+      words: "Ujang is barely holding on. Slide down to the ground.",
+      call: (:ujang, :down),
+    }
+}
+
+test "a grabber who's left hanging with no prize in reach is called back at once" {
+  var round = stacked([:agus])
+  leave_only(edit round, :kettle)
+  for friend in [Friend.wayan, :dewi] { stack_and_wipe(edit round, friend, 10) }
+  round.give(:dewi, :grab)
+
+  // The swap lowers Dewi away from the kettle, in the tick in which Wayan leaves her.
+  round.give(:butet, :swap(:agus))
+  while round.team.footing(:butet) is :ground { round.tick() }
+  round.give(:wayan, :down)
+  round.tick()
+  expect round.team.climber(:dewi).order == :grab and foresee_grab(round, :dewi) == :cannot_start
+  expect advise(round) == Advice {
+    words: "Dewi can't hang on much longer. Rest, to come back down to the shoulders.",
+    call: (:dewi, :rest),
+  }
+}
+
+// ## That each tip is true
+
+fn would_anyone_fit(round: Round) -> Bool {
+  tower = round.team.tower
+  Friend.all.any(
+    friend => tower.place(friend) is :ground
+      and tower.top() + friend.shoulders + 15 <= round.pole.height
+  )
+}
+
 test "a tower of one isn't called full, and whoever hangs above it keeps those shoulders" {
   var round = Round(:lane)
   stack_and_wipe(edit round, :wayan, 8)
@@ -134,14 +412,6 @@ test "a tower of one isn't called full, and whoever hangs above it keeps those s
   follow(edit round)
   run(edit round, 1)
   expect round.team.tower.stack == [:wayan, :ujang] and round.falls == 0
-}
-
-fn would_anyone_fit(round: Round) -> Bool {
-  tower = round.team.tower
-  Friend.all.any(
-    friend => tower.place(friend) is :ground
-      and tower.top() + friend.shoulders + 15 <= round.pole.height
-  )
 }
 
 test "the Village Square's tower is only called full when it is" {
@@ -289,244 +559,4 @@ test "whatever the player has done, what a tip says is true" (pole: Pole, seed: 
   })
 
   expect untrue == Set<Text>()
-}
-
-test "the tips see a hanging friend's Grab through, and get the flag before anyone falls" {
-  var round = stacked([:butet])
-  for friend in [Friend.bambang, :ujang, :wayan] {
-    stack_and_wipe(edit round, friend, 3)
-    round.give(friend, :brace)
-  }
-
-  phase = each(0..10)
-  while not round.prizes.won().any(hung => hung.prize is :flag) {
-    if advise(round).call is some((friend, _)) { expect round.team.climber(friend).order != :grab }
-    tick_by_tips(edit round, 10, phase: phase)
-    expect round.falls == 0 and not round.is_over()
-  }
-}
-
-// Whether the prize that they'd grab comes down before they do, if nobody gets another order.
-fn outlasts_knot(round: Round, friend: Friend) -> Bool {
-  at = round.prize_for(friend) else return false
-  var after = copy round
-  after.give(friend, :grab)
-  for _ in 0..=round.prizes.all[at].prize.seconds * ticks_a_second {
-    if not after.team.is_falling(friend) { after.tick() }
-  }
-
-  after.prizes.all[at].taker is not none
-}
-
-test "a hanging friend's Grab is only lit if it would work, and then isn't called off" (
-  pole: Pole,
-  seed: u64,
-) {
-  set_time_limit(2m)
-  wander(pole, seed, round => {
-    call = advise(round).call
-    for friend in Friend.all {
-      if round.team.footing(friend) is not :hanging { continue }
-      if call == (friend, Order.grab) { expect outlasts_knot(round, friend) }
-      if round.team.climber(friend).order is :grab and outlasts_knot(round, friend) {
-        expect call?.0 != friend
-      }
-    }
-  })
-}
-
-// Wayan has wiped for a while, and hangs just above three friends with the flag in reach.
-fn hanging_by_flag() -> Round {
-  var round = Round(:lane)
-  leave_only(edit round, :flag)
-  build(edit round, [:bambang])
-  for friend in [Friend.butet, :agus] {
-    stack_and_wipe(edit round, friend, 6)
-    round.give(friend, :brace)
-  }
-
-  stack_and_wipe(edit round, :wayan, 16)
-  round.give(:wayan, :rest)
-  run(edit round, 5)
-  round.give(:wayan, :climb)
-  round.tick()
-  round.give(:wayan, :brace)
-  round
-}
-
-test "Grab is lit for a hanging friend up to the last tick at which it would work" {
-  var round = hanging_by_flag()
-  expect round.team.footing(:wayan) == :hanging and outlasts_knot(round, :wayan)
-  var last_chance = copy round
-  while outlasts_knot(round, :wayan) {
-    expect advise(round).call == (Friend.wayan, Order.grab)
-    last_chance = copy round
-    round.tick()
-  }
-
-  follow(edit last_chance)
-  while last_chance.prizes.won().is_empty() {
-    expect advise(last_chance).words == "Hold still while Wayan undoes the knot."
-    last_chance.tick()
-  }
-
-  expect not round.is_reckless(:wayan, :grab) and advise(round).call == (Friend.wayan, Order.rest)
-
-  // A player who grabs anyway is told at once that it won't work.
-  round.give(:wayan, :grab)
-  expect advise(round).words.starts_with("Wayan can't hang on much longer.")
-}
-
-test "no tip swaps in a helper whose climb would bring the tower down" {
-  var round = stacked([:butet, :agus, :wayan, :dewi])
-  run(edit round, 1)
-  expect round.team.strain(:agus) >= 80 and advise(round).call is not some((:bambang, :swap(_)))
-  follow(edit round)
-  run(edit round, 3)
-  expect round.falls == 0
-}
-
-test "the tips send up the heaviest friend whom the tower can bear" {
-  var round = stacked([:ujang])
-  expect advise(round).call == (Friend.wayan, Order.climb)
-  follow(edit round)
-  run(edit round, 5)
-  expect round.team.tower.stack == [:ujang, :wayan] and round.falls == 0
-}
-
-test "with an anchor to share him, Bambang isn't too heavy for Ujang" {
-  var round = stacked([:ujang])
-  round.give(:butet, :anchor)
-  run(edit round, 1)
-  expect advise(round).call == (Friend.bambang, Order.climb)
-  build(edit round, [:bambang])
-  expect round.team.tower.stack == [:ujang, :bambang] and round.falls == 0
-}
-
-test "when everyone is too heavy, the tips say so and send nobody" {
-  var round = stacked([:ujang, :dewi])
-  run(edit round, 1)
-  phase = round.ticks % 10
-  for _ in 0..110 {
-    expect advise(round).call is not some((_, :climb | :swap(_)))
-    tick_by_tips(edit round, 10, phase: phase)
-  }
-
-  // Dewi has wiped enough.
-  round.give(:dewi, :brace)
-  expect advise(round) == Advice {
-    words: "Those who are waiting are too heavy for Ujang. The tower needs shoring up.",
-  }
-}
-
-test "whatever the player has done, no tip sends up a friend who's too heavy" (
-  pole: Pole,
-  seed: u64,
-) {
-  set_time_limit(2m)
-  wander(pole, seed, round => {
-    team = round.team
-    match advise(round).call {
-      some((friend, :climb)) if team.footing(friend) is not :stack =>
-        expect not would_overload(team, friend, team.tower.stack)
-      some((helper, :swap(tired))) => expect not would_overload(team, helper, below(team, tired))
-      else => {}
-    }
-
-    // Nor is anyone held back who isn't.
-    for friend in Friend.all.filter(
-      friend => team.footing(friend) is :ground | :anchor | :hanging
-    ) {
-      expect way_up.is_too_heavy_to_stack(team, friend)
-        == would_overload(team, friend, team.tower.stack)
-    }
-  })
-}
-
-test "an anchor stays if they're too heavy to join the tower without their own help" {
-  var round = stacked([:ujang])
-  round.give(:bambang, :anchor)
-  run(edit round, 1)
-  expect advise(round).call == (Friend.butet, Order.climb)
-}
-
-test "someone who hangs above legs that can't bear them is called down to the ground" {
-  var round = hanging_by_flag()
-  while outlasts_knot(round, :wayan) { round.tick() }
-  set_legs(edit round, :agus, 0)
-  expect round.team.strength(:agus) == 63 and advise(round).call == (Friend.wayan, Order.down)
-}
-
-fn butet_wiping_for(ticks: Int) -> Round {
-  var round = stacked([:bambang, :butet])
-  round.give(:butet, :wipe)
-  wait_ticks(edit round, ticks)
-  round
-}
-
-test "a wiper is kept at it until the tick at which the pole is clean enough" {
-  expect advise(butet_wiping_for(157)).words == "That's it, Butet. Keep wiping."
-  expect advise(butet_wiping_for(158)).words == "That will do. Brace, Butet, and let the pole help."
-}
-
-test "someone who stops wiping early is only sent back to it if the pole is still slick" {
-  (ticks, words) = each(
-    (103, "The pole is slick where Butet is holding it. Wipe it!"),
-    (104, "Add another pair of shoulders. Tell Agus to climb."),
-  )
-  var round = butet_wiping_for(ticks)
-  round.give(:butet, :brace)
-  expect advise(round).words == words
-}
-
-test "someone who's hanging is barely holding on once they have under 3 kg of grip to spare" {
-  var round = Round(:lane)
-  stack_and_wipe(edit round, :ujang, 8)
-  round.give(:ujang, :climb)
-  wait_ticks(edit round, 8)
-  round.give(:ujang, :brace)
-  tiring = Advice {
-    words: "Ujang is hanging, and tiring. Slide down to the ground.",
-    call: (:ujang, :down),
-  }
-
-  expect advise(round) == tiring
-  wait_ticks(edit round, 443)
-  expect round.team.grip(:ujang) == 47 and advise(round) == tiring
-  round.tick()
-  expect round.team.grip(:ujang) == 46
-    and advise(round) == Advice {
-      words: "Ujang is barely holding on. Slide down to the ground.",
-      call: (:ujang, :down),
-    }
-}
-
-test "the tips suggest a swap from 80% of someone's strength" {
-  var round = stacked([:dewi])
-  stack_and_wipe(edit round, :agus, 8)
-  round.give(:agus, :rest)
-  wait_ticks(edit round, 704)
-  expect (round.team.load(:dewi), round.team.strength(:dewi)) == (68, 86)
-  expect advise(round)
-    == Advice { words: "Those who are waiting are too heavy for Dewi. The tower needs shoring up." }
-
-  round.tick()
-  expect (round.team.load(:dewi), round.team.strength(:dewi)) == (68, 85)
-  expect advise(round)
-    == Advice { words: "Dewi is close to slipping. Swap Wayan in!", call: (:wayan, :swap(:dewi)) }
-}
-
-test "the next to climb is given a moment until their arms are back at 90%" {
-  var round = stacked([:bambang])
-  run(edit round, 60)
-  round.give(:bambang, :down)
-  run(edit round, 1)
-  round.give(:bambang, :wipe)
-  run(edit round, 1)
-  round.give(:bambang, :rest)
-  wait_ticks(edit round, 120)
-  expect round.team.climber(:bambang).arms * 100 / fresh == 89
-  expect advise(round).words == "Give Bambang a moment."
-  round.tick()
-  expect advise(round).words == "The heaviest go at the bottom. Tell Bambang to climb."
 }

@@ -15,6 +15,8 @@ pub fn leave_only(edit round: Round, prize: prizes.Prize) {
   round.prizes = Prizes(round.prizes.all.filter(hung => hung.prize == prize))
 }
 
+// ## Stacking and moving
+
 test "friends who climb stack up, and brace when they arrive" {
   var round = stacked([:bambang, :agus, :dewi])
   expect round.team.tower.stack == [:bambang, :agus, :dewi] and round.falls == 0
@@ -27,6 +29,132 @@ test "two who set off together both find a place" {
   round.give(:wayan, :climb)
   run(edit round, 4)
   expect round.team.tower.stack == [:butet, :wayan]
+}
+
+test "the top friend can only go on alone where the pole has been wiped" {
+  var round = stacked([:bambang, :ujang], pole: :final)
+  var hasty = copy round
+  hasty.give(:ujang, :climb)
+  run(edit hasty, 1)
+  expect hasty.falls == 1
+
+  round.give(:ujang, :wipe)
+  run(edit round, 6)
+  round.give(:ujang, :climb)
+  run(edit round, 2)
+  expect round.team.tower.place(:ujang) == :clinging(182) and round.team.load(:bambang) == 0
+
+  round.give(:ujang, :rest)
+  run(edit round, 1)
+  expect round.team.tower.stack == [:bambang, :ujang] and round.falls == 0
+}
+
+test "someone with a friend on their shoulders can't climb, and coming down isn't a fall" {
+  var round = stacked([:bambang, :agus])
+  expect not round.can_order(:bambang, :climb)
+  round.give(:agus, :down)
+  run(edit round, 1)
+  expect round.team.footing(:agus) == :ground and round.falls == 0
+}
+
+test "a swap changes the base without bringing the tower down" {
+  var round = stacked([:bambang, :agus, :dewi])
+  round.give(:butet, :swap(:bambang))
+  run(edit round, 1)
+  expect round.team.tower.stack == [:butet, :agus, :dewi] and round.falls == 0
+  expect round.team.footing(:bambang) == :ground
+}
+
+test "the second of two who come to relieve the same friend turns back" {
+  var round = stacked([:bambang, :dewi])
+  round.give(:wayan, :swap(:dewi))
+  round.give(:ujang, :swap(:dewi))
+  run(edit round, 5)
+  expect round.team.tower.stack == [:bambang, :wayan] and round.falls == 0
+  expect round.team.footing(:ujang) == :ground
+}
+
+test "two swaps in one tick lower the friend above them by both differences in height" {
+  var round = stacked([:bambang, :agus, :butet])
+  round.give(:ujang, :swap(:agus))
+  wait_ticks(edit round, 35)
+  round.give(:dewi, :swap(:bambang))
+  while round.team.tower.stack == [:bambang, :agus, :butet] { round.tick() }
+  expect round.team.tower.stack == [:dewi, :ujang, :butet]
+  expect round.team.tower.feet(:butet) == 142 + 146 - 12 - 26
+}
+
+fn count_swaps(before: Team, after: Team) -> Int {
+  Friend.all.count(
+    friend => before.climber(friend).order is :swap(_) and after.climber(friend).order is :brace
+  )
+}
+
+type Pause = Int where 0 <= it <= 60
+data Shout { friend: Friend, order: Order, pause: Pause }
+
+// The heavy ones are stacked first, since random orders would seldom get off the ground.
+test "whatever is shouted, nobody leaps, sinks or climbs off the pole" (
+  pole: Pole,
+  shouts: List<Shout>,
+) {
+  var round = stacked([:bambang, :butet, :wayan], pole: pole)
+  var earlier_swaps = 0, swaps = 0
+  for shout in shouts {
+    round.give(shout.friend, shout.order)
+    for _ in 0..shout.pause {
+      before = copy round.team
+      round.tick()
+      (earlier_swaps, swaps) = (swaps, count_swaps(before, round.team))
+      for friend in Friend.all {
+        expect round.team.tower.feet(friend) >= 0
+        expect round.team.tower.shoulders(friend) < pole.height
+
+        // A swap adds the most when the tallest relieves the shortest. One in the tick before may
+        // have moved the place that a newcomer steps into.
+        rise = round.team.tower.feet(friend) - before.tower.feet(friend)
+        expect if swaps == 0 {
+          -15 <= rise <= 4
+        } else {
+          rise.abs() <= 30 * (swaps + earlier_swaps)
+        }
+      }
+    }
+  }
+}
+
+// ## Tiring and falling
+
+test "a second tires each friend by their own footing, order and load" {
+  var round = stacked([:wayan, :dewi, :ujang])
+  round.give(:ujang, :rest)
+
+  // Dewi has to be tired before a rest can show.
+  run(edit round, 5)
+  round.give(:dewi, :rest)
+  before = copy round.team
+  run(edit round, 1)
+
+  // Wayan has 96 kg on legs for 145, and Dewi has 44 kg on legs for 110.
+  for (friend, legs, arms) in [(Friend.wayan, 25 - 66, -40), (Friend.dewi, 60 - 40, 200)] {
+    expect round.team.climber(friend).legs - before.climber(friend).legs == 20 * legs
+    expect round.team.climber(friend).arms - before.climber(friend).arms == 20 * arms
+  }
+}
+
+test "legs that are left under a load give way in the end" {
+  var round = stacked([:dewi, :bambang])
+  while round.falls == 0 and not round.is_over() { round.tick() }
+  expect round.team.is_falling(:dewi) and round.ticks > 30 * ticks_a_second
+}
+
+test "someone who hangs about on the tower's back tires until they slip" {
+  var round = stacked([:bambang], pole: :final)
+  round.give(:butet, :climb)
+  run(edit round, 2)
+  round.give(:butet, :brace)
+  while round.team.footing(:butet) is :back and not round.is_over() { round.tick() }
+  expect round.team.is_falling(:butet) and round.falls == 1
 }
 
 test "when weak legs buckle, those above lose their grip too, and the fall wipes the pole" {
@@ -61,12 +189,6 @@ test "a fall wipes the pole even in a soaked shirt, and that grease ends up on t
   expect wiped > 0 and round.team.grease.ground == wiped
 }
 
-test "legs that are left under a load give way in the end" {
-  var round = stacked([:dewi, :bambang])
-  while round.falls == 0 and not round.is_over() { round.tick() }
-  expect round.team.is_falling(:dewi) and round.ticks > 30 * ticks_a_second
-}
-
 test "a fall costs stamina once, on landing, and none of it comes back until they're up" {
   var round = stacked([:bambang, :ujang], pole: :final)
   round.give(:ujang, :climb)
@@ -83,96 +205,55 @@ test "a fall costs stamina once, on landing, and none of it comes back until the
   expect round.ticks - landed_at == 50 and round.team.footing(:ujang) == :ground
 }
 
-test "someone who hangs about on the tower's back tires until they slip" {
-  var round = stacked([:bambang], pole: :final)
-  round.give(:butet, :climb)
-  run(edit round, 2)
-  round.give(:butet, :brace)
-  while round.team.footing(:butet) is :back and not round.is_over() { round.tick() }
-  expect round.team.is_falling(:butet) and round.falls == 1
+// ## Orders and stripes
+
+fn allowed(round: Round, friend: Friend) -> List<Order> {
+  orders: List<Order> = [:climb, :brace, :wipe, :rest, :grab, :swap(:butet), :swap(:agus), :down]
+  orders.filter(order => round.can_order(friend, order))
 }
 
-test "a second tires each friend by their own footing, order and load" {
-  var round = stacked([:wayan, :dewi, :ujang])
-  round.give(:ujang, :rest)
+test "each place allows just the orders that make sense there" {
+  var round = stacked([:bambang, :butet, :dewi])
+  expect allowed(round, :ujang) == [:climb, :wipe, :rest, :swap(:butet)]
+  expect allowed(round, :bambang) == [:brace, :wipe, :rest, :down]
+  expect allowed(round, :dewi) == [:climb, :brace, :wipe, :rest, :grab, :down]
+  round.team.tower.move(:agus, :clinging(100))
+  expect allowed(round, :agus) == [:climb, :brace, :wipe, :rest, :down]
 
-  // Dewi has to be tired before a rest can show.
-  run(edit round, 5)
-  round.give(:dewi, :rest)
-  before = copy round.team
-  run(edit round, 1)
-
-  // Wayan has 96 kg on legs for 145, and Dewi has 44 kg on legs for 110.
-  for (friend, legs, arms) in [(Friend.wayan, 25 - 66, -40), (Friend.dewi, 60 - 40, 200)] {
-    expect round.team.climber(friend).legs - before.climber(friend).legs == 20 * legs
-    expect round.team.climber(friend).arms - before.climber(friend).arms == 20 * arms
-  }
+  // At the very top he can't climb, and on that much grease he's slipping, so he can't grab.
+  round.team.tower.move(:agus, :clinging(600 - 15 - 146))
+  expect allowed(round, :agus) == [:brace, :wipe, :rest, :down]
+  round.team.tower.move(:agus, each(Place.descending(270), Place.falling(270), Place.sprawled))
+  expect allowed(round, :agus).is_empty()
 }
 
-test "a swap changes the base without bringing the tower down" {
-  var round = stacked([:bambang, :agus, :dewi])
-  round.give(:butet, :swap(:bambang))
-  run(edit round, 1)
-  expect round.team.tower.stack == [:butet, :agus, :dewi] and round.falls == 0
-  expect round.team.footing(:bambang) == :ground
-}
-
-test "the second of two who come to relieve the same friend turns back" {
-  var round = stacked([:bambang, :dewi])
-  round.give(:wayan, :swap(:dewi))
-  round.give(:ujang, :swap(:dewi))
-  run(edit round, 5)
-  expect round.team.tower.stack == [:bambang, :wayan] and round.falls == 0
-  expect round.team.footing(:ujang) == :ground
-}
-
-test "the top friend can only go on alone where the pole has been wiped" {
+test "an order is reckless if it would bring anyone down at once" {
   var round = stacked([:bambang, :ujang], pole: :final)
-  var hasty = copy round
-  hasty.give(:ujang, :climb)
-  run(edit hasty, 1)
-  expect hasty.falls == 1
+  expect round.is_reckless(:ujang, :climb) and round.is_reckless(:bambang, :down)
+  expect not round.is_reckless(:ujang, :wipe) and not round.is_reckless(:ujang, :down)
+}
 
-  round.give(:ujang, :wipe)
-  run(edit round, 6)
-  round.give(:ujang, :climb)
-  run(edit round, 2)
-  expect round.team.tower.place(:ujang) == :clinging(182) and round.team.load(:bambang) == 0
-
+test "a swap is reckless one kilogram past what the newcomer can bear, and not at it" {
+  var round = stacked([:bambang, :wayan, :ujang])
+  round.give(:wayan, :rest)
   round.give(:ujang, :rest)
-  run(edit round, 1)
-  expect round.team.tower.stack == [:bambang, :ujang] and round.falls == 0
+
+  // Bambang's load is 104 kg. Braced, these legs bear 104 and then 103.
+  round.team.climber(:dewi).legs = 93_000
+  expect not round.is_reckless(:dewi, :swap(:bambang))
+  round.team.climber(:dewi).legs = 92_000
+  expect round.is_reckless(:dewi, :swap(:bambang))
 }
 
-test "someone with a friend on their shoulders can't climb, and coming down isn't a fall" {
-  var round = stacked([:bambang, :agus])
-  expect not round.can_order(:bambang, :climb)
-  round.give(:agus, :down)
-  run(edit round, 1)
-  expect round.team.footing(:agus) == :ground and round.falls == 0
-}
-
-test "wiping on the ground gets a shirt and hands clean" {
-  var round = Round(:lane)
-  stack_and_wipe(edit round, :wayan, 5)
-  round.give(:wayan, :down)
-  run(edit round, 1)
-  round.give(:wayan, :wipe)
-  run(edit round, 5)
-  grease = round.team.grease
-  expect grease.on_shirt(:wayan) == 0 and grease.on_hands(:wayan) == 0
-  expect grease.ground > 100_000 and grease.ground == grease.total - grease.bands.sum()
-}
-
-test "the round ends when time is up, and takes no more orders" {
-  var round = Round(:lane)
-  run(edit round, 179)
-  expect round.seconds_left() == 1 and not round.is_over()
-  run(edit round, 5)
-  expect round.seconds_left() == 0 and round.is_over() and not round.can_order(:agus, :climb)
-}
+// ## Prizes and the end of the round
 
 fn takers(round: Round) -> List<Friend?> { round.prizes.all.map(hung => hung.taker) }
+
+fn ticks_to_next_prize(edit round: Round) -> Int {
+  (start, won) = (round.ticks, round.prizes.won().size)
+  while round.prizes.won().size == won and not round.is_over() { round.tick() }
+  round.ticks - start
+}
 
 test "a prize can only be grabbed from within reach, and takes a moment to untie" {
   var round = stacked([:bambang, :butet])
@@ -224,12 +305,6 @@ test "when two untie the same prize in the same tick, one gets it and both start
   expect round.prizes.rupiah_won() == 65_000
 }
 
-fn ticks_to_next_prize(edit round: Round) -> Int {
-  (start, won) = (round.ticks, round.prizes.won().size)
-  while round.prizes.won().size == won and not round.is_over() { round.tick() }
-  round.ticks - start
-}
-
 test "someone who's beaten to a prize has to untie the next one from the start" {
   var round = Round(:lane)
   for friend in [Friend.bambang, :butet, :agus] {
@@ -279,92 +354,15 @@ test "calling it a day keeps the winnings, and stops a grab that was nearly done
   expect round.is_over() and takers(round) == [none, :dewi, none, none, none, none]
 }
 
-fn allowed(round: Round, friend: Friend) -> List<Order> {
-  orders: List<Order> = [:climb, :brace, :wipe, :rest, :grab, :swap(:butet), :swap(:agus), :down]
-  orders.filter(order => round.can_order(friend, order))
+test "the round ends when time is up, and takes no more orders" {
+  var round = Round(:lane)
+  run(edit round, 179)
+  expect round.seconds_left() == 1 and not round.is_over()
+  run(edit round, 5)
+  expect round.seconds_left() == 0 and round.is_over() and not round.can_order(:agus, :climb)
 }
 
-test "each place allows just the orders that make sense there" {
-  var round = stacked([:bambang, :butet, :dewi])
-  expect allowed(round, :ujang) == [:climb, :wipe, :rest, :swap(:butet)]
-  expect allowed(round, :bambang) == [:brace, :wipe, :rest, :down]
-  expect allowed(round, :dewi) == [:climb, :brace, :wipe, :rest, :grab, :down]
-  round.team.tower.move(:agus, :clinging(100))
-  expect allowed(round, :agus) == [:climb, :brace, :wipe, :rest, :down]
-
-  // At the very top he can't climb, and on that much grease he's slipping, so he can't grab.
-  round.team.tower.move(:agus, :clinging(600 - 15 - 146))
-  expect allowed(round, :agus) == [:brace, :wipe, :rest, :down]
-  round.team.tower.move(:agus, each(Place.descending(270), Place.falling(270), Place.sprawled))
-  expect allowed(round, :agus).is_empty()
-}
-
-fn count_swaps(before: Team, after: Team) -> Int {
-  Friend.all.count(
-    friend => before.climber(friend).order is :swap(_) and after.climber(friend).order is :brace
-  )
-}
-
-test "two swaps in one tick lower the friend above them by both differences in height" {
-  var round = stacked([:bambang, :agus, :butet])
-  round.give(:ujang, :swap(:agus))
-  wait_ticks(edit round, 35)
-  round.give(:dewi, :swap(:bambang))
-  while round.team.tower.stack == [:bambang, :agus, :butet] { round.tick() }
-  expect round.team.tower.stack == [:dewi, :ujang, :butet]
-  expect round.team.tower.feet(:butet) == 142 + 146 - 12 - 26
-}
-
-type Pause = Int where 0 <= it <= 60
-data Shout { friend: Friend, order: Order, pause: Pause }
-
-// The heavy ones are stacked first, since random orders would seldom get off the ground.
-test "whatever is shouted, nobody leaps, sinks or climbs off the pole" (
-  pole: Pole,
-  shouts: List<Shout>,
-) {
-  var round = stacked([:bambang, :butet, :wayan], pole: pole)
-  var earlier_swaps = 0, swaps = 0
-  for shout in shouts {
-    round.give(shout.friend, shout.order)
-    for _ in 0..shout.pause {
-      before = copy round.team
-      round.tick()
-      (earlier_swaps, swaps) = (swaps, count_swaps(before, round.team))
-      for friend in Friend.all {
-        expect round.team.tower.feet(friend) >= 0
-        expect round.team.tower.shoulders(friend) < pole.height
-
-        // A swap adds the most when the tallest relieves the shortest. One in the tick before may
-        // have moved the place that a newcomer steps into.
-        rise = round.team.tower.feet(friend) - before.tower.feet(friend)
-        expect if swaps == 0 {
-          -15 <= rise <= 4
-        } else {
-          rise.abs() <= 30 * (swaps + earlier_swaps)
-        }
-      }
-    }
-  }
-}
-
-test "an order is reckless if it would bring anyone down at once" {
-  var round = stacked([:bambang, :ujang], pole: :final)
-  expect round.is_reckless(:ujang, :climb) and round.is_reckless(:bambang, :down)
-  expect not round.is_reckless(:ujang, :wipe) and not round.is_reckless(:ujang, :down)
-}
-
-test "a swap is reckless one kilogram past what the newcomer can bear, and not at it" {
-  var round = stacked([:bambang, :wayan, :ujang])
-  round.give(:wayan, :rest)
-  round.give(:ujang, :rest)
-
-  // Bambang's load is 104 kg. Braced, these legs bear 104 and then 103.
-  round.team.climber(:dewi).legs = 93_000
-  expect not round.is_reckless(:dewi, :swap(:bambang))
-  round.team.climber(:dewi).legs = 92_000
-  expect round.is_reckless(:dewi, :swap(:bambang))
-}
+// ## Anchors
 
 test "an anchor bears nothing for as long as a climber's run-up, and then a share by their legs" {
   var round = loaded_base()
@@ -499,6 +497,8 @@ test "when the base's legs give way, an anchor who could bear their share doesn'
   expect round.team.footing(:wayan) == :ground and round.team.climber(:wayan).order == :rest
 }
 
+// ## Greasy hands
+
 // Butet braces on Bambang, and one friend has this much grease on them.
 fn two_high(greasy: Friend, shirt: Int, hands: Int) -> Round {
   var round = stacked([:bambang, :butet])
@@ -508,6 +508,18 @@ fn two_high(greasy: Friend, shirt: Int, hands: Int) -> Round {
 
 fn hands_and_shirt(round: Round, friend: Friend) -> (Int, Int) {
   (round.team.grease.on_hands(friend), round.team.grease.on_shirt(friend))
+}
+
+test "wiping on the ground gets a shirt and hands clean" {
+  var round = Round(:lane)
+  stack_and_wipe(edit round, :wayan, 5)
+  round.give(:wayan, :down)
+  run(edit round, 1)
+  round.give(:wayan, :wipe)
+  run(edit round, 5)
+  grease = round.team.grease
+  expect grease.on_shirt(:wayan) == 0 and grease.on_hands(:wayan) == 0
+  expect grease.ground > 100_000 and grease.ground == grease.total - grease.bands.sum()
 }
 
 test "a rest in the stack wipes the hands on the shirt, and they stay clean until it ends" {
