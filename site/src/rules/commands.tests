@@ -1,9 +1,18 @@
-import random
 import ./helpers { anchored_by, loaded_base, loads, run, stacked, stacked_team, wander }
 import ./grease { full_coat }
 import ./poles { Pole }
 import ./round { set_legs }
 import ./way_up { below, would_overload }
+
+// Whom Swap prefers among these candidates, leaving aside who's safe. recorded_rounds.tests uses it
+// too.
+pub fn preferred(team: Team, candidates: [Friend], tired: Friend) -> Friend? {
+  var left = candidates.sorted_by(friend => (friend.weight - tired.weight).abs())
+  bearable = left.filter(friend => not after_swap.would_a_share_be_too_much(team, friend, tired))
+  if not bearable.is_empty() { left = bearable }
+  left.first_where(friend => after_swap.would_have_strength_to_spare(team, friend, tired))
+    else left.first()
+}
 
 fn three_high() -> Round { stacked([:bambang, :agus, :dewi]) }
 
@@ -221,15 +230,6 @@ test "a swap higher up is reckless if the heavier friend would be too much for a
   expect not round.team.is_anyone_slipping() and round.is_reckless(:bambang, :swap(:ujang))
 }
 
-// Whom Swap prefers, of these candidates.
-fn preferred(team: Team, candidates: [Friend], tired: Friend) -> Friend? {
-  var left = candidates.sorted_by(friend => (friend.weight - tired.weight).abs())
-  bearable = left.filter(friend => not after_swap.would_a_share_be_too_much(team, friend, tired))
-  if not bearable.is_empty() { left = bearable }
-  left.first_where(friend => after_swap.would_have_strength_to_spare(team, friend, tired))
-    else left.first()
-}
-
 test "whatever the player has done, Swap sends a safe helper if one is free" (
   pole: Pole,
   seed: u64,
@@ -247,78 +247,4 @@ test "whatever the player has done, Swap sends a safe helper if one is free" (
       expect helper == preferred(team, if safe.is_empty() { free } else { safe }, tired)
     }
   })
-}
-
-// The rounds below were recorded when a tired friend's Swap chose among all who were free.
-fn recorded_call(round: Round, friend: Friend, button: Command) -> (Friend, Order)? {
-  (who, order) = try call_for(round, friend, button)
-  if who == friend { return (who, order) }
-  free = Friend.all.filter(other => is_free(round.team, other))
-  (try preferred(round.team, free, friend), order)
-}
-
-// Every figure that a card shows, with who each button would send and whether it's striped.
-fn figures(round: Round, buttons: [Command]) -> List<Int> {
-  team = round.team
-  var all: List<Int> = [round.falls, round.prizes.rupiah_won(), team.grease.bands.sum()]
-  for friend in Friend.all {
-    all.extend([team.tower.feet(friend), team.climber(friend).legs, team.climber(friend).arms])
-    all.extend([team.load(friend), team.strength(friend), team.grip(friend)])
-    all.extend([team.grip_needed(friend), team.grease.on_shirt(friend)])
-    for button in buttons {
-      (who, order) = recorded_call(round, friend, button) else continue
-      all.extend([Int(button), Int(who), if round.is_reckless(who, order) { 1 } else { 0 }])
-    }
-  }
-
-  all
-}
-
-// Someone can also come to rest in the stack by sliding back into it, so every tick is watched.
-fn step(edit round: Round, lets_stack_rest: Bool) {
-  for friend in copy round.team.tower.stack {
-    if not lets_stack_rest and round.team.climber(friend).order is :rest {
-      round.give(friend, :brace)
-    }
-  }
-
-  round.tick()
-}
-
-fn rebuild(edit round: Round, lets_stack_rest: Bool) {
-  for friend in [Friend.bambang, :butet, :wayan] {
-    round.give(friend, :climb)
-    while round.team.climber(friend).order is :climb and not round.is_over() {
-      step(edit round, lets_stack_rest)
-    }
-  }
-}
-
-// Presses buttons at random for a whole round, and boils down all that happened to one number.
-fn fingerprint(pole: Pole, seed: u64, lets_stack_rest: Bool = true) -> Int {
-  buttons: List<Command> = [:climb, :brace, :wipe, :rest, :grab, :swap, :down]
-  var round = Round(pole), dice = random.new(seed), digest = 0
-  while not round.is_over() {
-    if round.team.tower.stack.is_empty() { rebuild(edit round, lets_stack_rest) }
-    (friend, button) = (Friend.all[dice.below(6)], buttons[dice.below(7)])
-    if recorded_call(round, friend, button) is some((who, order)) { round.give(who, order) }
-    for _ in 0..=dice.below(20) { step(edit round, lets_stack_rest) }
-    for figure in figures(round, buttons) { digest = (digest * 31 + figure) % 1_000_000_007 }
-  }
-
-  digest
-}
-
-// These numbers were recorded when a rest first wiped the hands.
-test "orders with no Anchor among them give the rounds that were recorded" {
-  expect Pole.all.map(pole => fingerprint(pole, 1)) == [77_949_025, 378_758_515, 751_670_168]
-  expect Pole.all.map(pole => fingerprint(pole, 2)) == [585_367_679, 244_697_869, 126_921_206]
-}
-
-// These numbers were recorded before a rest wiped anyone's hands.
-test "rounds in which nobody rests in the stack go as they always have" {
-  expect Pole.all.map(pole => fingerprint(pole, 1, lets_stack_rest: false))
-    == [579_363_840, 785_684_636, 962_852_856]
-  expect Pole.all.map(pole => fingerprint(pole, 2, lets_stack_rest: false))
-    == [764_770_238, 137_084_995, 238_105_595]
 }

@@ -40,9 +40,14 @@ pub fn run(edit round: Round, seconds: Int) { wait_ticks(edit round, seconds * t
 
 // Sends each friend up in turn, and waits until they're in place.
 pub fn build(edit round: Round, stack: [Friend]) {
+  build_by(edit round, stack, (edit it) => it.tick())
+}
+
+// The same, for a caller who has more to do in each tick.
+pub fn build_by(edit round: Round, stack: [Friend], step: fn(edit Round)) {
   for friend in stack {
     round.give(friend, :climb)
-    while round.team.climber(friend).order is :climb and not round.is_over() { round.tick() }
+    while round.team.climber(friend).order is :climb and not round.is_over() { step(edit round) }
   }
 }
 
