@@ -2,16 +2,14 @@
 import ./after_swap
 import ./climber { Climber, Order, ticks_a_second }
 import ./friends { Friend, team_size }
-import ./grease { band_height, flows_on, full_coat }
+import ./grease { flows_on }
 import ./headroom
 import ./motion
 import ./poles { Pole }
 import ./prizes { Hung, Prizes }
 import ./rubbing
 import ./team { Team }
-import ./tower { max_height }
-
-const most_grease = max_height / band_height * full_coat
+import ./work { most_grease }
 
 // This counts any who are on their way.
 const most_anchors = 2
@@ -71,6 +69,8 @@ pub fn Round.call_it_a_day(edit self) {
   @is_called_off = true
 }
 
+// ## Orders
+
 pub fn Round.can_order(self, friend: Friend, order: Order) -> Bool {
   claim never panics
 
@@ -110,71 +110,6 @@ fn Round.has_room_to_climb(self, friend: Friend) -> Bool {
   not is_pinned and tower.feet(friend) < motion.ceiling(friend, @pole.height)
 }
 
-// The position of the prize that someone would get if they grabbed now.
-pub fn Round.prize_for(self, friend: Friend) -> Int? {
-  claim never panics
-  claim if result is some(at) {
-    0 <= at < @prizes.all.size and can_take(@team, friend, @prizes.all[at])
-  }
-
-  // Nothing that they could take is refused, or passed over for something cheaper.
-  claim every hung in @prizes.all {
-    if can_take(@team, friend, hung) {
-      result is some(at) and @prizes.all[at].prize.rupiah >= hung.prize.rupiah
-    }
-  }
-
-  if not @team.tower.place(friend).is_holding_on() or @team.slip(friend) is not none { return none }
-  @knot_of(friend)
-}
-
-// The position of the prize whose knot they'd work at, if they were holding on firmly.
-fn Round.knot_of(self, friend: Friend) -> Int? {
-  @prizes.best_for(friend, @team.tower.shoulders(friend))
-}
-
-// The prize is still there, and the friend is holding on firmly, within an arm's length of it.
-spec fn can_take(team: Team, friend: Friend, hung: Hung) -> Bool {
-  rise = hung.height - (team.tower.feet(friend) + friend.shoulders)
-  reach = friend.arm + hung.prize.radius
-  hung.taker is none
-    and team.tower.place(friend) is :stacked(_) | :clinging(_)
-    and team.slip(friend) is none
-    and hung.out * hung.out + rise * rise <= reach * reach
-}
-
-// They've been told to grab, and have kept at it for as long as this prize's knot takes.
-spec fn has_untied(team: Team, friend: Friend, hung: Hung) -> Bool {
-  climber = team.climber(friend)
-  climber.order is :grab and climber.ticks >= hung.prize.seconds * ticks_a_second
-}
-
-// Each prize is as it was, unless it has just been taken by someone who could take it.
-spec fn is_fairly_taken(before: Prizes, after: Prizes, team: Team) -> Bool {
-  after.all.size == before.all.size and every at, hung in before.all {
-    after.all[at] == hung
-      or (after.all[at].taker is some(friend)
-        and can_take(team, friend, hung)
-        and has_untied(team, friend, hung)
-        and after.all[at] == Hung { ..hung, taker: friend })
-  }
-}
-
-// Each prize that has come down is the one whose knot its taker was working at.
-spec fn is_own_work(before: Round, after: Prizes) -> Bool {
-  every at, hung in before.prizes.all {
-    if hung.taker is none and after.all.get(at)?.taker is some(friend) {
-      before.knot_of(friend) == at
-    }
-  }
-}
-
-// If they had finished untying a prize, it has come down, if only to another who had too.
-spec fn is_rewarded(before: Round, friend: Friend, after: Prizes) -> Bool {
-  at = before.prize_for(friend) else return true
-  not has_untied(before.team, friend, before.prizes.all[at]) or after.all.get(at)?.taker is not none
-}
-
 // An order that can't be followed is ignored, and so is one that's being followed already.
 pub fn Round.give(edit self, friend: Friend, order: Order) {
   claim never panics
@@ -212,81 +147,36 @@ pub fn Round.is_reckless(self, friend: Friend, order: Order) -> Bool {
   after.falls > @falls or after.team.is_anyone_slipping()
 }
 
+// ## A tick
+
 pub fn Round.tick(edit self) {
   claim never panics
   claim terminates
-
-  // Someone starts to fall exactly when their strength or their grip is exceeded.
-  claim every friend: Friend {
-    if not old @is_over() and not old @team.is_falling(friend) {
-      @team.is_falling(friend)
-        == old (@team.load(friend) > @team.strength(friend)
-          or @team.grip_needed(friend) > @team.grip(friend))
-    }
-  }
-
-  // Each fall is counted once.
-  claim @falls
-    == old @falls + Friend.all.count(
-      friend => @team.is_falling(friend) and not (old self).team.is_falling(friend)
-    )
-  claim if not old @is_over() {
-    every friend: Friend { motion.keeps_falling(old @team, @team, friend) }
-  }
-
-  // Nothing but a fall or the loss of the base takes an anchor from their post.
-  claim every friend: Friend {
-    if old @team.footing(friend) is :anchor and not @team.is_falling(friend) {
-      if @team.tower.stack.is_empty() {
-        @team.footing(friend) is :ground and @team.climber(friend).order is :rest
-      } else {
-        @team.footing(friend) is :anchor
-      }
-    }
-  }
-
-  // Each failed attempt wipes a little more grease away.
-  claim if not old @is_over() {
-    every friend: Friend { rubbing.has_wiped_if_sliding(old @team, @team, friend) }
-  }
-
-  // So does each wipe, while the shirt has room.
-  claim if not old @is_over() {
-    every friend: Friend { rubbing.has_wiped_if_able(old @team, @team, friend) }
-  }
-
-  // A rest in the stack wipes the hands, and never makes them greasier, whatever the others do.
-  claim if not old @is_over() {
-    every friend: Friend { rubbing.has_wiped_hands_if_resting(old @team, @team, friend) }
-  }
-
-  claim every friend in old @team.tower.stack {
-    if old @team.climber(friend).order is :rest {
-      @team.grease.on_hands(friend) <= old @team.grease.on_hands(friend)
-    }
-  }
-
-  // Nobody can hang for ever.
-  claim if not old @is_over() {
-    every friend: Friend { has_tired_if_hanging(old @team, @team, friend) }
-  }
-
-  claim if old motion.is_nobody_swapping(@team) {
-    every friend: Friend { motion.is_no_leap(old @team, @team, friend) }
-  }
-
   claim if old @is_over() { self == old self } else { @ticks == old @ticks + 1 }
-  claim if not old @is_over() {
-    every friend: Friend { is_rewarded(old self, friend, @prizes) }
+
+  // Falls and movement.
+  spec was = old self
+  claim was.is_over()
+    or every friend: Friend { starts_to_fall_if_exceeded(was.team, @team, friend) }
+  claim was.is_over() or every friend: Friend { motion.keeps_falling(was.team, @team, friend) }
+  claim @falls == was.falls + count_new_falls(was.team, @team)
+  claim every friend: Friend { keeps_post_if_anchoring(was.team, @team, friend) }
+  claim if motion.is_nobody_swapping(was.team) {
+    every friend: Friend { motion.is_no_leap(was.team, @team, friend) }
   }
 
-  // Time spent on one knot never counts toward another.
-  claim is_own_work(old self, @prizes)
-  claim every friend: Friend {
-    if @team.climber(friend).order is :grab and @team.climber(friend).ticks > 0 {
-      @knot_of(friend) == old @knot_of(friend)
-    }
+  // Grease and stamina.
+  claim was.is_over() or every friend: Friend {
+    rubbing.has_wiped_if_sliding(was.team, @team, friend)
+      and rubbing.has_wiped_if_able(was.team, @team, friend)
+      and rubbing.has_wiped_hands_if_resting(was.team, @team, friend)
+      and work.has_tired_if_hanging(was.team, @team, friend)
   }
+
+  // Prizes.
+  claim was.is_over() or every friend: Friend { is_rewarded(was, friend, @prizes) }
+  claim is_own_work(was, @prizes)
+  claim every friend: Friend { has_kept_to_one_knot(was, self, friend) }
 
   if @is_over() { return }
 
@@ -294,13 +184,34 @@ pub fn Round.tick(edit self) {
   slipping = Friend.all.filter(friend => @team.slip(friend) is not none)
   knots = Friend.all.map(friend => @knot_of(friend))
   @untie_prizes(knots)
-  work(edit @team)
+  work.rub_and_tire(edit @team)
   motion.move_team(edit @team, slipping, @pole.height)
   @falls += slipping.size
   @ticks += 1
   @start_on_new_knots(knots)
 
   proof anchors_never_multiply(before, @team)
+}
+
+// Someone starts to fall exactly when their strength or their grip is exceeded.
+spec fn starts_to_fall_if_exceeded(before: Team, after: Team, friend: Friend) -> Bool {
+  is_exceeded = before.load(friend) > before.strength(friend)
+    or before.grip_needed(friend) > before.grip(friend)
+  before.is_falling(friend) or after.is_falling(friend) == is_exceeded
+}
+
+spec fn count_new_falls(before: Team, after: Team) -> Int {
+  Friend.all.count(friend => after.is_falling(friend) and not before.is_falling(friend))
+}
+
+// Nothing but a fall or the loss of the base takes an anchor from their post.
+spec fn keeps_post_if_anchoring(before: Team, after: Team, friend: Friend) -> Bool {
+  if before.footing(friend) is not :anchor or after.is_falling(friend) { return true }
+  if after.tower.stack.is_empty() {
+    after.footing(friend) is :ground and after.climber(friend).order is :rest
+  } else {
+    after.footing(friend) is :anchor
+  }
 }
 
 // A tick adds no anchor, and leaves none without a base.
@@ -313,6 +224,36 @@ proof fn anchors_never_multiply(before: Team, after: Team) {
 
   claim after.count_told_to_anchor()
     <= if after.tower.stack.is_empty() { 0 } else { before.count_told_to_anchor() }
+}
+
+pub proof fn nobody_is_past_the_top(round: Round, friend: Friend) {
+  claim 0 <= round.team.tower.feet(friend)
+    and round.team.tower.shoulders(friend) < round.pole.height
+}
+
+// ## Untying the prizes
+
+// The position of the prize that someone would get if they grabbed now.
+pub fn Round.prize_for(self, friend: Friend) -> Int? {
+  claim never panics
+  claim if result is some(at) {
+    0 <= at < @prizes.all.size and can_take(@team, friend, @prizes.all[at])
+  }
+
+  // Nothing that they could take is refused, or passed over for something cheaper.
+  claim every hung in @prizes.all {
+    if can_take(@team, friend, hung) {
+      result is some(at) and @prizes.all[at].prize.rupiah >= hung.prize.rupiah
+    }
+  }
+
+  if not @team.tower.place(friend).is_holding_on() or @team.slip(friend) is not none { return none }
+  @knot_of(friend)
+}
+
+// The position of the prize whose knot they'd work at, if they were holding on firmly.
+fn Round.knot_of(self, friend: Friend) -> Int? {
+  @prizes.best_for(friend, @team.tower.shoulders(friend))
 }
 
 // Whoever is grabbing works at the knot that they had when the tick began, and braces when there's
@@ -374,69 +315,51 @@ fn Round.start_on_new_knots(edit self, knots: [Int?]) {
   }
 }
 
-fn work(edit team: Team) {
-  proved require team.has_worked_at_most(Int.max_value() - 1), team.grease.total <= most_grease
-  claim never panics
-  claim team.tower == old team.tower and flows_on(old team.grease, team.grease)
-  claim every friend: Friend { has_worked_a_tick(old team, team, friend) }
-  claim every friend: Friend { rubbing.has_wiped_if_sliding(old team, team, friend) }
-  claim every friend: Friend { rubbing.has_wiped_if_able(old team, team, friend) }
-  claim every friend: Friend { rubbing.has_wiped_hands_if_resting(old team, team, friend) }
+// The prize is still there, and the friend is holding on firmly, within an arm's length of it.
+spec fn can_take(team: Team, friend: Friend, hung: Hung) -> Bool {
+  rise = hung.height - (team.tower.feet(friend) + friend.shoulders)
+  reach = friend.arm + hung.prize.radius
+  hung.taker is none
+    and team.tower.place(friend) is :stacked(_) | :clinging(_)
+    and team.slip(friend) is none
+    and hung.out * hung.out + rise * rise <= reach * reach
+}
 
-  spec before = team
-  for turn, friend in Friend.all {
-    invariant team.tower == before.tower and flows_on(before.grease, team.grease)
-    invariant every other: Friend {
-      if Int(other) < turn {
-        has_worked_a_tick(before, team, other)
-      } else {
-        team.climber(other) == before.climber(other)
-      }
-    }
+// They've been told to grab, and have kept at it for as long as this prize's knot takes.
+spec fn has_untied(team: Team, friend: Friend, hung: Hung) -> Bool {
+  climber = team.climber(friend)
+  climber.order is :grab and climber.ticks >= hung.prize.seconds * ticks_a_second
+}
 
-    invariant every other: Friend {
-      Int(other) >= turn or rubbing.has_wiped_if_sliding(before, team, other)
-    }
-
-    invariant every other: Friend {
-      if Int(other) < turn {
-        rubbing.has_wiped_hands_if_resting(before, team, other)
-      } else {
-        team.grease.on_hands(other) == before.grease.on_hands(other)
-          and team.grease.on_shirt(other) == before.grease.on_shirt(other)
-      }
-    }
-
-    // Some has come off, or else those who are still to rub find the pole as it was.
-    invariant team.grease.bands.sum() < before.grease.bands.sum()
-      or (team.grease.bands == before.grease.bands and every other: Friend {
-        Int(other) >= turn or rubbing.has_wiped_if_able(before, team, other)
-      })
-
-    prove Int(friend) == turn
-    prove team.climber(friend) == before.climber(friend)
-    rubbing.rub(edit team, friend)
-    (footing, load) = (team.footing(friend), team.load(friend))
-    team.climber(friend).tire(friend, footing, load)
+// Each prize is as it was, unless it has just been taken by someone who could take it.
+spec fn is_fairly_taken(before: Prizes, after: Prizes, team: Team) -> Bool {
+  after.all.size == before.all.size and every at, hung in before.all {
+    after.all[at] == hung
+      or (after.all[at].taker is some(friend)
+        and can_take(team, friend, hung)
+        and has_untied(team, friend, hung)
+        and after.all[at] == Hung { ..hung, taker: friend })
   }
 }
 
-// Someone who's falling neither tires nor recovers.
-spec fn has_worked_a_tick(before: Team, after: Team, friend: Friend) -> Bool {
-  (was, now) = (before.climber(friend), after.climber(friend))
-  now.order == was.order
-    and now.ticks == was.ticks + 1
-    and now.has_arrived == was.has_arrived
-    and (not before.is_falling(friend) or (now.legs == was.legs and now.arms == was.arms))
-    and has_tired_if_hanging(before, after, friend)
+// Each prize that has come down is the one whose knot its taker was working at.
+spec fn is_own_work(before: Round, after: Prizes) -> Bool {
+  every at, hung in before.prizes.all {
+    if hung.taker is none and after.all.get(at)?.taker is some(friend) {
+      before.knot_of(friend) == at
+    }
+  }
 }
 
-spec fn has_tired_if_hanging(before: Team, after: Team, friend: Friend) -> Bool {
-  not before.tower.is_hanging(friend)
-    or after.climber(friend).arms <= max(before.climber(friend).arms - 1, 0)
+// Time spent on one knot never counts toward another.
+spec fn has_kept_to_one_knot(before: Round, after: Round, friend: Friend) -> Bool {
+  climber = after.team.climber(friend)
+  is_under_way = climber.order is :grab and climber.ticks > 0
+  not is_under_way or after.knot_of(friend) == before.knot_of(friend)
 }
 
-pub proof fn nobody_is_past_the_top(round: Round, friend: Friend) {
-  claim 0 <= round.team.tower.feet(friend)
-    and round.team.tower.shoulders(friend) < round.pole.height
+// If they had finished untying a prize, it has come down, if only to another who had too.
+spec fn is_rewarded(before: Round, friend: Friend, after: Prizes) -> Bool {
+  at = before.prize_for(friend) else return true
+  not has_untied(before.team, friend, before.prizes.all[at]) or after.all.get(at)?.taker is not none
 }
