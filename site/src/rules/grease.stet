@@ -15,6 +15,14 @@ pub const hands_capacity = 10_000
 // One part in this many seeps from a shirt in a tick.
 const seepage_divisor = 16_000
 
+// In milligrams a tick, for a wipe on the ground.
+const shirt_scrubbing_rate = 2500
+const hand_scrubbing_rate = 120
+
+// In milligrams a tick, for a rest in the stack. This is a rule of its own, which only happens to
+// match `hand_scrubbing_rate`. The claims spell out its figure, so as to check it.
+const hand_wiping_rate = 120
+
 pub type Grease {
   pub readonly bands: List<Milligrams>,
   pub readonly shirts: [Milligrams; team_size] = [0; team_size],
@@ -113,7 +121,7 @@ pub fn Grease.wipe_hands(edit self, friend: Friend) {
   claim @ground == old @ground or @on_shirt(friend) == shirt_capacity
   claim @bands == old @bands and spares_others(old self, self, friend)
 
-  amount = min(@on_hands(friend), 120)
+  amount = min(@on_hands(friend), hand_wiping_rate)
   soaked_up = min(amount, shirt_capacity - @on_shirt(friend))
   @hands[Int(friend)] -= amount
   @shirts[Int(friend)] += soaked_up
@@ -128,8 +136,8 @@ pub fn Grease.scrub(edit self, friend: Friend) {
   claim @on_hands(friend) <= max(old @on_hands(friend) - 1, 0)
   claim @bands == old @bands and spares_others(old self, self, friend)
 
-  from_shirt = min(@on_shirt(friend), 2500)
-  from_hands = min(@on_hands(friend), 120)
+  from_shirt = min(@on_shirt(friend), shirt_scrubbing_rate)
+  from_hands = min(@on_hands(friend), hand_scrubbing_rate)
   @shirts[Int(friend)] -= from_shirt
   @hands[Int(friend)] -= from_hands
   @ground += from_shirt + from_hands

@@ -3,13 +3,16 @@ import ./friends { Friend }
 import ./grease { band_height, flows_on, shirt_capacity, spares_others }
 import ./team { Team }
 
-// The thousandths of a band's grease that come off in a tick.
-const wiping_rate = 9
-const sliding_rate = 35
-const shinning_rate = 2
+// The ways to rub the pole. `rate` is the thousandths of a band's grease that come off in a tick.
+table Stroke | rate: Size {
+  wiping     | 9
+  sliding    | 35
+  shinning   | 2
+}
 
-// The chest is this far below the shoulders.
+// In centimeters. The chest is this far below the shoulders, and a hug reaches this far above them.
 const chest = 30
+const hug_reach = 20
 
 pub fn rub(edit team: Team, friend: Friend) {
   claim flows_on(old team.grease, team.grease)
@@ -50,9 +53,9 @@ pub fn rub(edit team: Team, friend: Friend) {
   match team.tower.place(friend) {
     :ground if is_wiping => team.grease.scrub(friend)
     :ground | :sprawled => {}
-    :descending(_) | :falling(_) => rub_pole(edit team, friend, 20, sliding_rate)
-    _ if is_wiping => rub_pole(edit team, friend, friend.arm, wiping_rate)
-    _ if team.tower.is_hanging(friend) => rub_pole(edit team, friend, 20, shinning_rate)
+    :descending(_) | :falling(_) => rub_pole(edit team, friend, :sliding)
+    _ if is_wiping => rub_pole(edit team, friend, :wiping)
+    _ if team.tower.is_hanging(friend) => rub_pole(edit team, friend, :shinning)
     else => {}
   }
 
@@ -99,9 +102,10 @@ spec fn can_soak_up(team: Team, friend: Friend) -> Bool {
     and team.grease.on_shirt(friend) < shirt_capacity
 }
 
-// Rubs the pole from the chest up to `reach` above the shoulders. A soaked shirt stops a wipe, but
-// not a slide.
-fn rub_pole(edit team: Team, friend: Friend, reach: Int, rate: Size) {
+// Rubs the pole from the chest up, to the fingertips for a wipe and otherwise as far as a hug. A
+// soaked shirt stops all but a slide.
+fn rub_pole(edit team: Team, friend: Friend, stroke: Stroke) {
+  reach = if stroke is :wiping { friend.arm } else { hug_reach }
   shoulders = team.tower.shoulders(friend)
   lowest = max((shoulders - chest) / band_height, 0)
   highest = min((shoulders + reach) / band_height, team.grease.bands.size - 1)
@@ -111,16 +115,15 @@ fn rub_pole(edit team: Team, friend: Friend, reach: Int, rate: Size) {
     invariant team.grease.bands.sum() < before.bands.sum()
       or (team.grease.bands == before.bands
         and team.grease.on_shirt(friend) == before.on_shirt(friend)
-        and (rate == 0
-          or before.on_shirt(friend) == shirt_capacity
+        and (before.on_shirt(friend) == shirt_capacity
           or every done in lowest..band { before.bands[done] == 0 }))
 
-    invariant if team.footing(friend) is :off and rate > 0 {
+    invariant if stroke is :sliding {
       every done in lowest..band { team.grease.bands[done] <= max(before.bands[done] - 1, 0) }
     }
 
-    most = (team.grease.bands[band] * rate).ceil_div(1000)
-    if team.footing(friend) is :off {
+    most = (team.grease.bands[band] * stroke.rate).ceil_div(1000)
+    if stroke is :sliding {
       team.grease.scrape(band, friend, most)
     } else {
       team.grease.wipe(band, friend, most)
