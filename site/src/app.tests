@@ -1,5 +1,7 @@
 import test_tabs { BrowserTab, css, wait }
-import ./helpers { is_on, load_the_base, meter, stack_and_wipe, stack_up, start_round, text_of }
+import ./helpers {
+  call_it_a_day, is_on, load_the_base, meter, stack_and_wipe, stack_up, start_round, text_of,
+}
 
 with test_tabs
 
@@ -8,6 +10,27 @@ fn force(tab: BrowserTab, id: Str, label: Str) -> (Int, Int) {
   badges = tab.texts(css("#{id} .force")).filter_map(badge => badge.strip_prefix("{label} "))
   (demand, limit) = badges[0].cut('/')
   (demand.to_int() else panic("no demand"), limit?.to_int() else panic("no limit"))
+}
+
+test "the README's example wins a first prize, as shown" {
+  set_time_limit(2m)
+  tab = start_round()
+  expect text_of(tab, ".scoreboard h2") == "Back Lane" and text_of(tab, "[role=timer]") == "3:00"
+  for (name, card) in [
+    ("Bambang", "86 kg, bracing"), ("Butet", "76 kg, bracing"), ("Dewi", "52 kg, bracing"),
+  ] {
+    stack_up(tab, [name])
+    expect text_of(tab, "#{name.lower_ascii()} small") == card
+  }
+
+  tab.click("Grab, Dewi")
+  wait(1400ms)
+  expect text_of(tab, ".winnings") == "Rp 40,000" and text_of(tab, ".tally") == "1 of 6 prizes"
+  wait(1s)
+  expect text_of(tab, ".winnings") == "Rp 65,000" and text_of(tab, ".tally") == "2 of 6 prizes"
+  call_it_a_day(tab)
+  expect tab.name_of(css(".stars")) == "1 of 3 stars"
+    and text_of(tab, "h1") == "Something to take home"
 }
 
 test "each card shows the weight above, less what the pole carries for those who brace" {
